@@ -1,0 +1,62 @@
+// brand-words --catalog FOLDER --listen HOST:PORT
+//
+// A UDP server that returns finished interface messages in a brand's own wording. It keeps nothing
+// between requests, so a caller whose reply was lost just asks again.
+
+import cli
+import io
+import net
+import serving
+import tasks
+import ./catalog { Catalog }
+import ./loading
+import ./protocol
+
+// No datagram is larger, so none is dropped for its size.
+const max_request_size = 65_535
+
+data Options is cli.Cli {
+  catalog: cli.File,    // the folder that has shared.json and brands/
+  listen: net.Address,  // where services send their requests
+}
+
+data Datagram { sender: net.Peer, bytes: List<u8> }
+
+fn next_datagram(socket: net.Socket) -> tasks.Next<Datagram> {
+  var bytes = List<u8>()
+  match Udp.receive(socket, edit bytes, max_request_size) {
+    :ok(_, sender) => :ok(Datagram { sender, bytes })
+    :refused | :timed_out => :not_yet
+    :closed | :canceled | :malformed => :done
+  }
+}
+
+fn handle_datagram(socket: net.Socket, catalog: Catalog, datagram: Datagram) {
+  reply = protocol.answer(catalog, datagram.bytes) else return
+
+  // To the caller, a reply that couldn't be sent is the same as one that the network lost.
+  _ = Udp.reply(socket, datagram.sender, reply)
+}
+
+// Returns true if it was canceled, and false if the socket failed.
+fn serve(socket: net.Socket, catalog: Catalog) -> Bool {
+  tasks.workers<Datagram>(
+    limits: tasks.request_limits,
+    () => next_datagram(socket),
+    datagram => handle_datagram(socket, catalog, datagram),
+  )
+  tasks.is_canceled()
+}
+
+// The exit code is 2 for a bad option or catalog, and 1 for any other failure.
+fn main() -> u8 {
+  options = cli.read<Options>("brand-words") catch e { return cli.report(e) }
+  catalog = loading.load(options.catalog.path()) catch e { return io.report(2, "brand-words: {e}") }
+
+  _serving = serving.begin()
+  socket = net.listen_udp(options.listen.host, options.listen.port)
+  Console.line("listening on {options.listen}")
+  was_told_to_stop =
+    tasks.cancel_when(() => serve(socket, catalog), () => { _ = Signal.wait_for_term() })
+  if was_told_to_stop { 0 } else { io.report(1, "brand-words: the socket failed") }
+}

@@ -1,0 +1,84 @@
+// These tests run the real main on a simulated network and clock.
+import server/scenarios { checkpoint, run_command, send_sigterm, udp_connect_to, write_bytes }
+
+with scenarios
+
+const shared_file = `{"wording": {"en": {"messages": {"hello": "Hello"}}}}`
+const acme_file = `{"wording": {"en": {"messages": {"hello": "Howdy", "launch": "Rockets"}}}}`
+const birch_file = `{}`
+
+fn with_server(scenario: fn()) {
+  scenarios.run(
+    main,
+    settings: ["--listen", "127.0.0.1:8090", "--catalog", "words"],
+    files: [
+      ("words/shared.json", shared_file),
+      ("words/brands/acme.json", acme_file),
+      ("words/brands/birch.json", birch_file),
+      ("words/brands/README", "This isn't a brand."),
+    ],
+    scenario,
+  )
+}
+
+// Returns the reply, which is empty if none came.
+fn send(client: Str, datagram: Str) -> Text {
+  udp_connect_to(client, 8090)
+  write_bytes(client, datagram, 1s).bytes().utf8_lossy()
+}
+
+fn request(brand: Str, key: Str) -> Text {
+  `{"brand":"` + brand + `","language":"en","key":"` + key + `"}`
+}
+
+const acme_hello = `{"status":"ok","text":"Howdy","language":"en","fallbacks":[]}`
+
+const shared_hello = `{"status":"ok","text":"Hello","language":"en","fallbacks":["shared_wording"]}`
+
+test "a brand gets its own wording, or else the shared one" {
+  with_server(() => {
+    expect send("a", request("acme", "hello")) == acme_hello
+    expect send("a", request("birch", "hello")) == shared_hello
+  })
+}
+
+test "another brand's key is refused just as one that nobody has" {
+  with_server(() => {
+    expect send("a", request("birch", each("launch", "nothing")))
+      == `{"status":"refused","reason":"no_wording"}`
+  })
+}
+
+test "only a JSON file in brands/ is a brand" {
+  with_server(() => {
+    expect send("a", request(each("README", "../shared", "Acme", ""), "hello"))
+      == `{"status":"refused","reason":"unknown_brand"}`
+  })
+}
+
+test "a datagram that isn't a request gets no reply, and the server carries on" {
+  with_server(() => {
+    expect send("a", each("hello", "[]", `{"brand":`, acme_hello)) == ""
+    expect send("a", request("acme", "hello")) == acme_hello
+  })
+}
+
+test "a broken catalog stops the server from starting" {
+  files: List<(Str, [u8])> = [
+    ("words/shared.json", shared_file),
+    ("words/brands/a.json", `{"x":1}`),
+  ]
+  scenarios.run(main, autostart: false, files: files, () => {
+    ended = run_command("--catalog words --listen 127.0.0.1:8090")
+    expect ended.exit_code == 2
+    expect ended.stderr.contains("brands/a.json")
+  })
+}
+
+test "SIGTERM stops the server at once" {
+  with_server(() => {
+    since = checkpoint()
+    send_sigterm()
+    expect since.exit_codes() == [0] and checkpoint().at - since.at < 1000
+  })
+}

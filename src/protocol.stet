@@ -1,0 +1,81 @@
+// A request is one JSON object in one datagram, and so is its reply.
+import json
+import ./catalog { Catalog }
+import ./compose { Message, Refusal, Request, compose }
+
+// The most that UDP carries over IPv4.
+pub const max_reply_size = 65_507
+
+// An id has a limit so that there's always room to send it back with a refusal.
+const max_id_size = 200
+
+// Returns none for a datagram that isn't a JSON object, or that has a status, as every reply does.
+// Two servers that answered each other's refusals would never stop.
+pub fn answer(catalog: Catalog, datagram: [u8]) -> Text? {
+  document = json.parse(datagram) catch _ { return none }
+  root = document.root()
+  if root.as_object() is none or root.get("status") is not none { return none }
+
+  id = read_id(root.at("id")) catch e { return bad_request(none, e) }
+  reply = answer_request(catalog, id, root)
+  if reply.size <= max_reply_size { reply } else { refused(id, "reply_too_large").finish() }
+}
+
+fn answer_request(catalog: Catalog, id: json.RawJson?, root: json.Node) -> Text {
+  request = read_request(root) catch e { return bad_request(id, e) }
+  brand = catalog.brand(request.brand) else return refusal_reply(id, :unknown_brand)
+  message = compose(catalog.common, brand, request) catch refusal {
+    return refusal_reply(id, refusal)
+  }
+
+  message_reply(id, message)
+}
+
+fn read_id(node: json.Node) -> json.RawJson? {
+  if not node.has_value() { return none }
+  id = node.raw()
+  if node.value() is not :text(_) | :number(_) or id.text().size > max_id_size {
+    fail node.error("must be a string or a number of at most {max_id_size} bytes")
+  }
+
+  id
+}
+
+fn read_request(root: json.Node) -> Request {
+  root.deny_unknown_names(["id", "brand", "language", "key"])
+  Request {
+    brand: root.at("brand").text(),
+    language: root.at("language").text(),
+    key: root.at("key").text(),
+  }
+}
+
+fn begin_reply(id: json.RawJson?, status: Str) -> json.Writer {
+  reply = if id is some(given) { json.object().json("id", given) } else { json.object() }
+  reply.text("status", status)
+}
+
+fn message_reply(id: json.RawJson?, message: Message) -> Text {
+  begin_reply(id, "ok")
+    .text("text", message.text)
+    .text("language", message.language)
+    .put("fallbacks", message.fallbacks)
+    .finish()
+}
+
+fn refused(id: json.RawJson?, reason: Str) -> json.Writer {
+  begin_reply(id, "refused").text("reason", reason)
+}
+
+fn bad_request(id: json.RawJson?, error: json.Error) -> Text {
+  refused(id, "bad_request").text("detail", error.public_message()).finish()
+}
+
+fn refusal_reply(id: json.RawJson?, refusal: Refusal) -> Text {
+  reply = match refusal {
+    :unknown_brand => refused(id, "unknown_brand")
+    :no_wording => refused(id, "no_wording")
+  }
+
+  reply.finish()
+}
