@@ -1,9 +1,10 @@
 // All the wording that the server knows. It never changes once it's loaded.
+import ./language { Offer, Tag }
 
 // Wording from one source, which is the agency or one brand. It's by language, and then by key.
-pub type Book = Map<Text, Map<Text, Text>>
+pub type Book = Map<Tag, Map<Text, Text>>
 
-pub data Brand { book: Book }
+pub data Brand { offer: Offer, book: Book }
 
 // Brands are private, and are only given out one at a time, by name.
 pub type Catalog { pub readonly common: Book, brands: Map<Text, Brand> }

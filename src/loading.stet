@@ -4,6 +4,7 @@ import io
 import json
 import system
 import ./catalog { Book, Brand, Catalog }
+import ./language { Offer, Tag }
 
 pub data InvalidFile { file: Text, problem: Text }
 
@@ -24,14 +25,15 @@ pub fn load(folder: Path) -> Catalog {
 pub fn parse_shared(source: [u8]) -> Book {
   parse_file("shared.json", source, root => {
     root.deny_unknown_names(["wording"])
-    read_book(root.at("wording"))
+    read_book(root.at("wording"), _ => true)
   })
 }
 
 pub fn parse_brand(name: Str, source: [u8]) -> Brand {
   parse_file("brands/{name}.json", source, root => {
-    root.deny_unknown_names(["wording"])
-    Brand { book: read_book(root.at("wording")) }
+    root.deny_unknown_names(["languages", "fallbacks", "wording"])
+    offer = read_offer(root)
+    Brand { offer, book: read_book(root.at("wording"), language => offer.draws_on(language)) }
   })
 }
 
@@ -52,8 +54,38 @@ fn read_members<T: Owned>(
   members
 }
 
-fn read_book(node: json.Node) -> Book {
-  read_members(node, section => {
+fn read_by_language<T: Owned>(
+  node: json.Node,
+  read: fn(Tag, json.Node) -> T fails json.Error,
+) -> Map<Tag, T> {
+  var members = Map<Tag, T>()
+  if not node.has_value() { return members }
+  for member in node.entries() {
+    language = Tag.parse(member.name) else fail member.value.error("isn't a language tag")
+    if members.has(language) { fail member.value.error("appears twice") }
+    members[language] = read(language, member.value)
+  }
+
+  members
+}
+
+fn read_offer(root: json.Node) -> Offer {
+  languages = root.at("languages").list(min_items: 1, item => Tag.from_json(item))
+  fallbacks = read_by_language(root.at("fallbacks"), (_, targets) => targets.list(item => {
+    target = Tag.from_json(item)
+    if not languages.has(target) { fail item.error("isn't one of the brand's languages") }
+    target
+  }))
+
+  Offer { languages, fallbacks }
+}
+
+fn read_book(node: json.Node, is_used: fn(Tag) -> Bool) -> Book {
+  read_by_language(node, (language, section) => {
+    if not is_used(language) {
+      fail section.error("would never be used by the brand's languages")
+    }
+
     section.deny_unknown_names(["messages"])
     read_members(section.at("messages"), message => message.text())
   })

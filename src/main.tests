@@ -4,8 +4,11 @@ import server/scenarios { checkpoint, run_command, send_sigterm, udp_connect_to,
 with scenarios
 
 const shared_file = `{"wording": {"en": {"messages": {"hello": "Hello"}}}}`
-const acme_file = `{"wording": {"en": {"messages": {"hello": "Howdy", "launch": "Rockets"}}}}`
-const birch_file = `{}`
+
+const acme_file =
+  `{"languages": ["en"], "wording": {"en": {"messages": {"hello": "Howdy", "launch": "Rockets"}}}}`
+
+const birch_file = `{"languages": ["en"]}`
 
 fn with_server(scenario: fn()) {
   scenarios.run(

@@ -2,6 +2,7 @@
 import json
 import ./catalog { Catalog }
 import ./compose { Message, Refusal, Request, compose }
+import ./language { Tag }
 
 // The most that UDP carries over IPv4.
 pub const max_reply_size = 65_507
@@ -45,7 +46,7 @@ fn read_request(root: json.Node) -> Request {
   root.deny_unknown_names(["id", "brand", "language", "key"])
   Request {
     brand: root.at("brand").text(),
-    language: root.at("language").text(),
+    language: Tag.from_json(root.at("language")),
     key: root.at("key").text(),
   }
 }
@@ -58,7 +59,7 @@ fn begin_reply(id: json.RawJson?, status: Str) -> json.Writer {
 fn message_reply(id: json.RawJson?, message: Message) -> Text {
   begin_reply(id, "ok")
     .text("text", message.text)
-    .text("language", message.language)
+    .text("language", message.language.text)
     .put("fallbacks", message.fallbacks)
     .finish()
 }

@@ -1,0 +1,83 @@
+// Language tags, such as pl, pt-BR and sr-Latn-RS.
+import json
+
+const max_tag_size = 100
+
+// `text` is always in the usual case and has hyphens, so that equal tags are spelled alike.
+pub type Tag { pub readonly text: Text }
+
+// Takes any case, and underscores for hyphens.
+pub fn Tag.parse(text: Str) -> Tag? {
+  if text.size > max_tag_size { return none }
+  plain = text.lower_ascii().replace("_", "-")
+  var subtags = List<Text>()
+  for index, subtag in plain.split('-').list() {
+    if not is_subtag(index, subtag) { return none }
+    subtags.push(in_usual_case(index, subtag))
+  }
+
+  Tag { text: subtags.join("-") }
+}
+
+pub fn Tag.from_json(node: json.Node) -> Tag {
+  Tag.parse(node.text()) else fail node.error("must be a language tag, such as pl or pt-BR")
+}
+
+fn is_subtag(index: Int, subtag: Str) -> Bool {
+  if index == 0 {
+    return 2 <= subtag.size <= 3 and subtag.bytes.all(b => b.is_letter())
+  }
+
+  1 <= subtag.size <= 8 and subtag.bytes.all(b => b.is_letter() or b.is_digit())
+}
+
+fn is_script(subtag: Str) -> Bool { subtag.size == 4 and subtag.bytes.all(b => b.is_letter()) }
+
+fn in_usual_case(index: Int, subtag: Str) -> Text {
+  if index == 1 and is_script(subtag) { return subtag[..1].upper_ascii() + subtag[1..] }
+  if index > 0 and subtag.size == 2 { subtag.upper_ascii() } else { subtag }
+}
+
+// The language and its script, if the tag names one.
+fn Tag.root(self) -> Str {
+  match @text.split('-').list() {
+    [language, script, ..] if is_script(script) => @text[..language.size + 1 + script.size]
+    else => @text.cut('-').0
+  }
+}
+
+// Whether the tags are varieties of one written language, as pt, pt-BR and pt-PT are.
+pub fn Tag.is_related(self, other: Tag) -> Bool { @root() == other.root() }
+
+// The tag and its parents, nearest first, as in pt-BR and then pt. A script is never dropped, since
+// someone who reads zh-Hant may not read whatever is filed under zh.
+pub fn Tag.lineage(self) -> List<Tag> {
+  var tags: List<Tag> = [self], text = @text[..]
+  while text.size > @root().size {
+    text = text.cut_last('-').0
+    tags.push(Tag { text })
+  }
+
+  tags
+}
+
+// The languages that a brand offers. The first is its default. `fallbacks` says what to try for a
+// reader's language, which needn't be one of those.
+pub data Offer { languages: List<Tag>, fallbacks: Map<Tag, List<Tag>> } where languages.size > 0
+
+// The brand's languages that may serve this reader, best first.
+pub fn Offer.route(self, wanted: Tag) -> List<Tag> {
+  lineage = wanted.lineage()
+  own = lineage.filter(tag => @languages.has(tag))
+  configured = lineage.flat_map(tag => copy @fallbacks.get(tag) else [])
+  related = @languages.filter(tag => tag.is_related(wanted))
+
+  var route = List<Tag>()
+  for tag in own + configured + related + [@languages[0]] { route.push_unique(tag) }
+  route
+}
+
+// Whether wording in `language` can serve any of the brand's readers.
+pub fn Offer.draws_on(self, language: Tag) -> Bool {
+  @languages.any(offered => offered.lineage().has(language))
+}

@@ -1,0 +1,51 @@
+import ./helpers { tag }
+
+fn texts(tags: [Tag]) -> Text { tags.map(each => each.text).join(" ") }
+
+expect tag("PT_br").text == "pt-BR"
+expect tag("SR-latn-rs").text == "sr-Latn-RS"
+expect tag("es-419").text == "es-419"
+
+test "a malformed tag is refused" {
+  expect Tag.parse(each("", "p", "polish", "pl-", "-pl", "p1", "pl PL", "pł", "pl-abcdefghi"))
+    is none
+  expect Tag.parse("pl" + "-a".repeat(50)) is none
+}
+
+test "a tag that's accepted reads back as itself, and its parents are related to it" (text: Text) {
+  parsed = Tag.parse("de-{text}") else return
+  expect Tag.parse(parsed.text) == parsed
+  expect parsed.lineage().all(parent => parent.is_related(parsed))
+}
+
+expect texts(tag("pl").lineage()) == "pl"
+expect texts(tag("de-CH-1996").lineage()) == "de-CH-1996 de-CH de"
+expect texts(tag("zh-Hant-TW").lineage()) == "zh-Hant-TW zh-Hant"
+
+fn route(wanted: Str) -> Text {
+  offer = Offer {
+    languages: ["en-US", "en-GB", "pt-BR", "pt", "cs", "sk", "sr"].map(text => tag(text)),
+    fallbacks: Map.of_pairs([
+      (tag("en-AU"), [tag("en-GB")]),
+      (tag("sk"), [tag("cs")]),
+      (tag("cs"), [tag("sk")]),
+    ]),
+  }
+
+  texts(offer.route(tag(wanted)))
+}
+
+test "a route begins with the reader's language, and ends with the brand's default" {
+  expect route("pt-BR") == "pt-BR pt en-US"
+  expect route("pt-AO") == "pt pt-BR en-US"
+  expect route("en-GB") == "en-GB en-US"
+  expect route("ja") == "en-US"
+}
+
+test "a configured fallback comes before a related language, and two may name each other" {
+  expect route("en-AU") == "en-GB en-US"
+  expect route("sk-SK") == "sk cs en-US"
+  expect route("cs") == "cs sk en-US"
+}
+
+test "another script isn't a related language" { expect route("sr-Latn") == "en-US" }

@@ -1,0 +1,19 @@
+fn brand_problem(source: Str) -> Text {
+  _ = parse_brand("acme", source) catch e { return e.problem }
+  "accepted"
+}
+
+test "a brand's languages have to make sense together" {
+  expect brand_problem(`{"languages": []}`).contains("languages")
+  expect brand_problem(`{"languages": ["English"]}`).contains("must be a language tag")
+  expect brand_problem(`{"languages": ["en"], "fallbacks": {"sk": ["cs"]}}`)
+    .contains("isn't one of the brand's languages")
+  expect brand_problem(`{"languages": ["en"], "wording": {"pl": {}}}`)
+    .contains("would never be used")
+  expect brand_problem(`{"languages": ["en-GB"], "wording": {"en": {}}}`) == "accepted"
+}
+
+test "two spellings of one language don't overwrite each other" {
+  expect brand_problem(`{"languages": ["en-GB"], "wording": {"en-GB": {}, "en_gb": {}}}`)
+    .contains("appears twice")
+}
