@@ -38,11 +38,14 @@ fn in_usual_case(index: Int, subtag: Str) -> Text {
   if index > 0 and subtag.size == 2 { subtag.upper_ascii() } else { subtag }
 }
 
+// The language alone, such as sr for sr-Latn-RS.
+pub fn Tag.base(self) -> Str { @text.cut('-').0 }
+
 // The language and its script, if the tag names one.
 fn Tag.root(self) -> Str {
   match @text.split('-').list() {
     [language, script, ..] if is_script(script) => @text[..language.size + 1 + script.size]
-    else => @text.cut('-').0
+    else => @base()
   }
 }
 
