@@ -1,8 +1,9 @@
 // All the wording that the server knows. It never changes once it's loaded.
 import ./language { Offer, Tag }
+import ./template { Template }
 
 // Wording from one source, which is the agency or one brand. It's by language, and then by key.
-pub type Book = Map<Tag, Map<Text, Text>>
+pub type Book = Map<Tag, Map<Text, Template>>
 
 pub data Brand { offer: Offer, book: Book }
 

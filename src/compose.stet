@@ -3,8 +3,10 @@
 import json { Json }
 import ./catalog { Book, Brand }
 import ./language { Tag }
+import ./render { BadValue, Values, render }
+import ./template { Template }
 
-pub data Request { brand: Text, language: Tag, key: Text }
+pub data Request { brand: Text, language: Tag, key: Text, values: Values }
 
 pub type Fallback =
   | related_language  // another variety of the reader's language, such as pt for pt-BR
@@ -15,18 +17,15 @@ pub Fallback is Json
 
 pub data Message { text: Text, language: Tag, fallbacks: List<Fallback> }
 
-pub type Refusal = unknown_brand | no_wording
+pub type Refusal = unknown_brand | no_wording | bad_value(BadValue)
 
 // A wording that could answer a request.
-data Candidate { wording: Str, language: Tag, is_shared: Bool }
+data Candidate { wording: read Template, language: Tag, is_shared: Bool }
 
 pub fn compose(common: Book, brand: Brand, request: Request) -> Message fails Refusal {
   chosen = candidates(common, brand, request).first() else fail :no_wording
-  Message {
-    text: chosen.wording,
-    language: chosen.language,
-    fallbacks: fallbacks_used(request.language, chosen),
-  }
+  text = render(chosen.wording, request.values) catch problem { fail :bad_value(problem) }
+  Message { text, language: chosen.language, fallbacks: fallbacks_used(request.language, chosen) }
 }
 
 // Best first. The reader's language matters more than the brand's voice, but within one language,

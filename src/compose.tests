@@ -21,7 +21,7 @@ const acme_file = `
 
 // Returns the text, its language and the fallbacks.
 fn ask(language: Str, key: Str) -> Text {
-  request = Request { brand: "acme", language: tag(language), key }
+  request = Request { brand: "acme", language: tag(language), key, values: Map() }
   brand = loading.parse_brand("acme", acme_file)
   message = compose(loading.parse_shared(shared_file), brand, request)
   "{message.text} | {message.language.text} | {message.fallbacks.map(each => each.name).join(" ")}"

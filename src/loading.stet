@@ -2,9 +2,11 @@
 // in it stops the server from starting, so that no reader meets it.
 import io
 import json
+import scan
 import system
 import ./catalog { Book, Brand, Catalog }
 import ./language { Offer, Tag }
+import ./template { Template }
 
 pub data InvalidFile { file: Text, problem: Text }
 
@@ -87,6 +89,13 @@ fn read_book(node: json.Node, is_used: fn(Tag) -> Bool) -> Book {
     }
 
     section.deny_unknown_names(["messages"])
-    read_members(section.at("messages"), message => message.text())
+    read_members(section.at("messages"), message => read_template(message))
   })
+}
+
+fn read_template(node: json.Node) -> Template {
+  template.parse(node.text()) catch scan.ParseError(e) {
+    reason = system.unquoted_line("{e.message}, at column {e.column}")
+    fail json.Error { ..node.error("isn't a message"), reason }
+  }
 }

@@ -17,3 +17,8 @@ test "two spellings of one language don't overwrite each other" {
   expect brand_problem(`{"languages": ["en-GB"], "wording": {"en-GB": {}, "en_gb": {}}}`)
     .contains("appears twice")
 }
+
+test "a mistake in a message is reported with its place" {
+  expect brand_problem(`{"languages": ["en"], "wording": {"en": {"messages": {"hi": "Hi {}"}}}}`)
+    == `"wording.en.messages.hi": expected a name, at column 5`
+}

@@ -3,6 +3,7 @@ import json
 import ./catalog { Catalog }
 import ./compose { Message, Refusal, Request, compose }
 import ./language { Tag }
+import ./render { Values }
 
 // The most that UDP carries over IPv4.
 pub const max_reply_size = 65_507
@@ -43,12 +44,27 @@ fn read_id(node: json.Node) -> json.RawJson? {
 }
 
 fn read_request(root: json.Node) -> Request {
-  root.deny_unknown_names(["id", "brand", "language", "key"])
+  root.deny_unknown_names(["id", "brand", "language", "key", "values"])
   Request {
     brand: root.at("brand").text(),
     language: Tag.from_json(root.at("language")),
     key: root.at("key").text(),
+    values: read_values(root.at("values")),
   }
+}
+
+// A number is kept as it was written, so that it's never rounded.
+fn read_values(node: json.Node) -> Values {
+  var values = Map<Text, Text>()
+  if not node.has_value() { return values }
+  for member in node.entries() {
+    values[member.name] = match member.value.value() {
+      :text(text) | :number(text) => text
+      else => fail member.value.error("must be a string or a number")
+    }
+  }
+
+  values
 }
 
 fn begin_reply(id: json.RawJson?, status: Str) -> json.Writer {
@@ -76,6 +92,7 @@ fn refusal_reply(id: json.RawJson?, refusal: Refusal) -> Text {
   reply = match refusal {
     :unknown_brand => refused(id, "unknown_brand")
     :no_wording => refused(id, "no_wording")
+    :bad_value(:missing(name)) => refused(id, "missing_value").text("value", name)
   }
 
   reply.finish()

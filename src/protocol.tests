@@ -1,0 +1,55 @@
+import ./loading
+
+const shared_file = `{"wording": {"en": {"messages": {"hello": "Hello, {name}"}}}}`
+
+fn small_catalog() -> Catalog {
+  var made = Catalog.new(loading.parse_shared(shared_file))
+  made.add_brand("acme", loading.parse_brand("acme", `{"languages": ["en"]}`))
+  made
+}
+
+// `more` is the rest of the request's members.
+fn ask(more: Str) -> Text {
+  request = `{"brand": "acme", "language": "en", "key": "hello", ` + more + `}`
+  answer(small_catalog(), request) else panic("there was no reply")
+}
+
+fn member(reply: Str, name: Str) -> Text { json.parse(reply).at(name).text() }
+
+test "a value is a string or a number, which keeps its digits" {
+  expect member(ask(`"values": {"name": "\"O\u0142a\""}`), "text") == `Hello, "Oła"`
+  expect member(ask(`"values": {"name": 1.50}`), "text") == "Hello, 1.50"
+  expect member(ask(`"values": {"name": ` + each("null", "true", "[]") + `}`), "reason")
+    == "bad_request"
+}
+
+test "a refusal names the value that's missing" {
+  expect ask(`"values": {}`) == `{"status":"refused","reason":"missing_value","value":"name"}`
+}
+
+test "an id comes back with every kind of reply" {
+  id = each("7", `"a-1"`, "12345678901234567890123")
+  more = each(`"values": {"name": "Ola"}`, `"values": {}`, `"valeus": {}`)
+  expect ask(`"id": ` + id + ", " + more).starts_with(`{"id":` + id + `,"status":`)
+}
+
+test "an id that couldn't be sent back is refused" {
+  expect ask(`"id": ` + each("[1]", "1".repeat(201)))
+    .starts_with(`{"status":"refused","reason":"bad_request"`)
+}
+
+test "a reply that's too large for a datagram is refused whole" {
+  room = max_reply_size - ask(`"values": {"name": ""}`).size
+  expect ask(`"values": {"name": "` + "x".repeat(room) + `"}`).size == max_reply_size
+  expect ask(`"values": {"name": "` + "x".repeat(room + 1) + `"}`)
+    == `{"status":"refused","reason":"reply_too_large"}`
+}
+
+test "a reply is never answered" (members: json.Sample) {
+  reply = ask(`"values": ` + json.encode_deep(members.tree()))
+  expect answer(small_catalog(), reply) is none
+}
+
+test "no datagram makes the server panic" (datagram: List<u8>) {
+  _ = answer(small_catalog(), datagram)
+}

@@ -1,0 +1,23 @@
+fn problem(text: Str) -> Text {
+  _ = parse(text) catch e { return e.message }
+  "accepted"
+}
+
+test "a brace has to be matched or quoted" {
+  expect problem(each(`{`, `{name`, `{}`, `{a b}`, `{a, select, other {x}`)).starts_with("expected")
+  expect problem(`a } b`) == "this brace closes nothing"
+  expect problem(each(`C:\temp`, `a\`)).starts_with("a backslash can only quote")
+}
+
+test "a select has one arm for each label, and one for other" {
+  expect problem(`{a, select, x {1}}`) == "a select needs an arm for other"
+  expect problem(`{a, select, x {1} x {2} other {}}`) == "there are two arms for x"
+  expect problem(`{a, date}`).starts_with("expected")
+}
+
+test "nesting has a limit" {
+  expect problem(`{a, select, other {`.repeat(10) + `}}`.repeat(10)) == "accepted"
+  expect problem(`{a, select, other {`.repeat(10_000)) == "this is nested too deeply"
+}
+
+test "no text makes the parser panic" (text: Text) { _ = problem(text) }
