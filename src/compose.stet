@@ -1,10 +1,9 @@
 // Turns a request into a finished message. Nothing here sees the whole catalog, but only the shared
 // wording and one brand's.
 import json { Json }
-import ./catalog { Book, Brand }
+import ./catalog { Book, Brand, Source, number_style }
 import ./language { Tag }
-import ./render { BadValue, Values, render }
-import ./template { Template }
+import ./render { BadValue, Context, Values, render }
 
 pub data Request { brand: Text, language: Tag, key: Text, values: Values }
 
@@ -19,33 +18,26 @@ pub data Message { text: Text, language: Tag, fallbacks: List<Fallback> }
 
 pub type Refusal = unknown_brand | no_wording | bad_value(BadValue)
 
-// A wording that could answer a request.
-data Candidate { wording: read Template, language: Tag, is_shared: Bool }
-
 pub fn compose(common: Book, brand: Brand, request: Request) -> Message fails Refusal {
-  chosen = candidates(common, brand, request).first() else fail :no_wording
-  text = render(chosen.wording, request.values) catch problem { fail :bad_value(problem) }
-  Message { text, language: chosen.language, fallbacks: fallbacks_used(request.language, chosen) }
-}
-
-// Best first. The reader's language matters more than the brand's voice, but within one language,
-// the brand's wording for a parent such as en comes before the shared wording for en-GB.
-fn candidates(common: Book, brand: Brand, request: Request) -> List<Candidate> {
-  var found = List<Candidate>()
-  for locale in brand.offer.route(request.language) {
-    for is_shared in [false, true] {
-      book = if is_shared { common } else { brand.book }
-      for language in locale.lineage() {
-        wording = book.get(language)?.get(request.key) else continue
-        found.push(Candidate { wording, language, is_shared })
+  for offered in brand.offer.route(request.language) {
+    sources = brand.sources(common, offered)
+    for source in sources {
+      template = source.section.messages.get(request.key) else continue
+      style = number_style(sources) else panic("a brand only loads if its languages have styles")
+      context = Context { language: source.language, style, values: request.values }
+      text = render(template, context) catch problem { fail :bad_value(problem) }
+      return Message {
+        text,
+        language: source.language,
+        fallbacks: fallbacks_used(request.language, source),
       }
     }
   }
 
-  found
+  fail :no_wording
 }
 
-fn fallbacks_used(wanted: Tag, chosen: Candidate) -> List<Fallback> {
+fn fallbacks_used(wanted: Tag, chosen: Source) -> List<Fallback> {
   var used = List<Fallback>()
   if chosen.language != wanted {
     used.push(if chosen.language.is_related(wanted) { :related_language } else { :other_language })

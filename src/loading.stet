@@ -4,8 +4,9 @@ import io
 import json
 import scan
 import system
-import ./catalog { Book, Brand, Catalog }
+import ./catalog { Book, Brand, Catalog, Section, number_style }
 import ./language { Offer, Tag }
+import ./numbers { NumberStyle }
 import ./template { Template }
 
 pub data InvalidFile { file: Text, problem: Text }
@@ -18,7 +19,7 @@ pub fn load(folder: Path) -> Catalog {
   var loaded = Catalog.new(parse_shared(io.read("{folder}/shared.json")))
   for file in io.list_names("{folder}/brands") {
     name = file.strip_suffix(".json") else continue
-    loaded.add_brand(name, parse_brand(name, io.read("{folder}/brands/{file}")))
+    loaded.add_brand(name, parse_brand(name, io.read("{folder}/brands/{file}"), loaded.common))
   }
 
   loaded
@@ -31,11 +32,22 @@ pub fn parse_shared(source: [u8]) -> Book {
   })
 }
 
-pub fn parse_brand(name: Str, source: [u8]) -> Brand {
+pub fn parse_brand(name: Str, source: [u8], common: Book) -> Brand {
   parse_file("brands/{name}.json", source, root => {
     root.deny_unknown_names(["languages", "fallbacks", "wording"])
     offer = read_offer(root)
-    Brand { offer, book: read_book(root.at("wording"), language => offer.draws_on(language)) }
+    brand = Brand {
+      offer,
+      book: read_book(root.at("wording"), language => offer.draws_on(language)),
+    }
+
+    for index, offered in offer.languages {
+      if number_style(brand.sources(common, offered)) is none {
+        fail root.at("languages").item(index).error("needs `numbers`, in this file or shared.json")
+      }
+    }
+
+    brand
   })
 }
 
@@ -88,13 +100,16 @@ fn read_book(node: json.Node, is_used: fn(Tag) -> Bool) -> Book {
       fail section.error("would never be used by the brand's languages")
     }
 
-    section.deny_unknown_names(["messages"])
-    read_members(section.at("messages"), message => read_template(message))
+    section.deny_unknown_names(["numbers", "messages"])
+    Section {
+      numbers: section.get("numbers").map(style => style.decode_strict<NumberStyle>()),
+      messages: read_members(section.at("messages"), message => read_template(message, language)),
+    }
   })
 }
 
-fn read_template(node: json.Node) -> Template {
-  template.parse(node.text()) catch scan.ParseError(e) {
+fn read_template(node: json.Node, language: Tag) -> Template {
+  template.parse(node.text(), language) catch scan.ParseError(e) {
     reason = system.unquoted_line("{e.message}, at column {e.column}")
     fail json.Error { ..node.error("isn't a message"), reason }
   }

@@ -1,5 +1,7 @@
+const shared_file = `{"wording": {"en": {"numbers": {"decimal": ".", "group": ","}}}}`
+
 fn brand_problem(source: Str) -> Text {
-  _ = parse_brand("acme", source) catch e { return e.problem }
+  _ = parse_brand("acme", source, parse_shared(shared_file)) catch e { return e.problem }
   "accepted"
 }
 
@@ -21,4 +23,11 @@ test "two spellings of one language don't overwrite each other" {
 test "a mistake in a message is reported with its place" {
   expect brand_problem(`{"languages": ["en"], "wording": {"en": {"messages": {"hi": "Hi {}"}}}}`)
     == `"wording.en.messages.hi": expected a name, at column 5`
+}
+
+test "each of a brand's languages needs a way to write numbers" {
+  expect brand_problem(`{"languages": ["en", "pl"]}`).starts_with(`"languages[1]": needs`)
+  own = `{"languages": ["pl"], "wording": {"pl": {"numbers": {"decimal": ",", "group": " "}}}}`
+  expect brand_problem(own) == "accepted"
+  expect brand_problem(own.replace(`","`, `""`)).contains("can't be empty")
 }

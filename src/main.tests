@@ -3,7 +3,12 @@ import server/scenarios { checkpoint, run_command, send_sigterm, udp_connect_to,
 
 with scenarios
 
-const shared_file = `{"wording": {"en": {"messages": {"hello": "Hello"}}}}`
+const shared_file = `
+  {"wording": {"en": {
+    "numbers": {"decimal": ".", "group": ","},
+    "messages": {"hello": "Hello"}
+  }}}
+  `
 
 const acme_file =
   `{"languages": ["en"], "wording": {"en": {"messages": {"hello": "Howdy", "launch": "Rockets"}}}}`

@@ -1,16 +1,21 @@
 import ./loading
 
-const shared_file = `{"wording": {"en": {"messages": {"hello": "Hello, {name}"}}}}`
+const shared_file = `
+  {"wording": {"en": {
+    "numbers": {"decimal": ".", "group": ","},
+    "messages": {"hello": "Hello, {name}", "size": "{size, number} MB"}
+  }}}
+  `
 
 fn small_catalog() -> Catalog {
   var made = Catalog.new(loading.parse_shared(shared_file))
-  made.add_brand("acme", loading.parse_brand("acme", `{"languages": ["en"]}`))
+  made.add_brand("acme", loading.parse_brand("acme", `{"languages": ["en"]}`, made.common))
   made
 }
 
 // `more` is the rest of the request's members.
-fn ask(more: Str) -> Text {
-  request = `{"brand": "acme", "language": "en", "key": "hello", ` + more + `}`
+fn ask(more: Str, key: Str = "hello") -> Text {
+  request = `{"brand": "acme", "language": "en", "key": "` + key + `", ` + more + `}`
   answer(small_catalog(), request) else panic("there was no reply")
 }
 
@@ -23,7 +28,9 @@ test "a value is a string or a number, which keeps its digits" {
     == "bad_request"
 }
 
-test "a refusal names the value that's missing" {
+test "a refusal names the value that's missing, or isn't a number" {
+  expect ask(`"values": {"size": "big"}`, "size")
+    == `{"status":"refused","reason":"not_a_number","value":"size"}`
   expect ask(`"values": {}`) == `{"status":"refused","reason":"missing_value","value":"name"}`
 }
 

@@ -1,7 +1,10 @@
+import ./helpers { tag }
 import ./template as templates
 
-fn fill(text: Str, values: [(Text, Text)] = []) -> Text {
-  render(templates.parse(text), Map.of_pairs(copy values))
+fn fill(text: Str, given: [(Text, Text)] = [], language: Str = "en") -> Text {
+  style = NumberStyle { decimal: ",", group: " " }
+  values = Map.of_pairs(copy given)
+  render(templates.parse(text, tag(language)), Context { language: tag(language), style, values })
 }
 
 expect fill(`Hello, { name }!`, [("name", "Ola"), ("unused", "x")]) == "Hello, Ola!"
@@ -19,3 +22,24 @@ test "a value is inserted as it is, whatever it holds" (value: Text) {
   given = value + `{secret}\`
   expect fill(`<{a}>`, [("a", given), ("secret", "x")]) == "<{given}>"
 }
+
+fn polish_files(count: Str) -> Text {
+  text = `{n, plural, =0 {brak} one {# plik} few {# pliki} many {# plików} other {# pliku}}`
+  fill(text, [("n", count)], "pl")
+}
+
+test "Polish counts files in four forms" {
+  expect ["0", "1", "2", "5", "12", "21", "22", "1.5", "-2", "12345"].map(n => polish_files(n)) == [
+    "brak", "1 plik", "2 pliki", "5 plików", "12 plików", "21 plików", "22 pliki", "1,5 pliku",
+    "-2 pliki", "12 345 plików",
+  ]
+  expect polish_files("0.5") == "0,5 pliku"
+  expect polish_files("two") fails BadValue.not_a_number("n")
+}
+
+test "# is the nearest plural's count, and plain text outside one" {
+  text = `#{a, plural, other {\## {b, plural, other {#}} {b, select, other {#}}}}`
+  expect fill(text, [("a", "1"), ("b", "2")], "ja") == "##1 2 1"
+}
+
+expect fill(`{n, number} in {n}`, [("n", "2027")]) == "2 027 in 2027"

@@ -2,36 +2,56 @@
 //
 //     Hello, {name}
 //     {role, select, owner {Your file} other {A file}}
+//     {size, number} MB
+//     {count, plural, =0 {No files} one {# file} other {# files}}
 //
-// A backslash quotes a brace or itself. An apostrophe is just an apostrophe, since ICU's quoting
-// would swallow the placeholder in French such as l'{name}.
+// A backslash quotes a brace, a # or itself. An apostrophe is just an apostrophe, since ICU's
+// quoting would swallow the placeholder in French such as l'{name}.
 import scan
+import ./language { Tag }
+import ./plural { Form, Rule }
 
 pub type Template = List<Part>
 
-pub type Part = words(Text) | value(name: Text) | select(Select)
+pub type Part =
+  | words(Text)
+  | value(name: Text)
+  | number(name: Text)
+  | select(Select)
+  | plural(Plural)
 
 pub data Select { name: Text, arms: Map<Text, Template>, other: Template }
 
-const name_bytes = ascii_set_where(c => c is 'a'..='z' | 'A'..='Z' | '0'..='9' | '_' | '-')
-const special_bytes = ascii_set(`{}\`)
+// `forms` has exactly those of the language that the template was parsed for.
+pub data Plural { name: Text, exact: Map<Int, Template>, forms: Map<Form, Template> }
 
-pub fn parse(text: Str) -> Template fails scan.ParseError {
+// `count` names the value that # stands for, inside a plural.
+data Scope { language: Tag, count: Text? = none }
+
+const name_bytes = ascii_set_where(c => c is 'a'..='z' | 'A'..='Z' | '0'..='9' | '_' | '-')
+const special_bytes = ascii_set(`{}#\`)
+
+pub fn parse(text: Str, language: Tag) -> Template fails scan.ParseError {
   var input = scan.new(text)
-  parts = parse_parts(edit input) catch TooDeep(_) { fail input.error("this is nested too deeply") }
+  parts = parse_parts(edit input, Scope { language }) catch TooDeep(_) {
+    fail input.error("this is nested too deeply")
+  }
+
   if not input.is_at_end() { fail input.error("this brace closes nothing") }
   parts
 }
 
 // Stops at the end, or before a closing brace.
-fn parse_parts(edit input: scan.Scanner) -> Template {
+fn parse_parts(edit input: scan.Scanner, scope: Scope) -> Template {
   max_depth 32
 
   var parts = List<Part>()
   while input.peek_byte() is some(next) and next != '}' {
     if input.eat(`{`) {
-      parts.push(parse_placeholder(edit input))
+      parts.push(parse_placeholder(edit input, scope))
       input.expect_token(`}`)
+    } else if input.eat("#") {
+      parts.push(if scope.count is some(name) { :number(name) } else { :words("#") })
     } else if input.eat(`\`) {
       parts.push(:words(parse_quoted(edit input)))
     } else {
@@ -43,11 +63,11 @@ fn parse_parts(edit input: scan.Scanner) -> Template {
 }
 
 fn parse_quoted(edit input: scan.Scanner) -> Text {
-  for mark in [`{`, `}`, `\`] {
+  for mark in [`{`, `}`, "#", `\`] {
     if input.eat(mark) { return mark }
   }
 
-  fail input.error("a backslash can only quote a brace or a backslash")
+  fail input.error("a backslash can only quote a brace, a # or a backslash")
 }
 
 fn parse_name(edit input: scan.Scanner) -> Text {
@@ -56,30 +76,55 @@ fn parse_name(edit input: scan.Scanner) -> Text {
   name
 }
 
-fn parse_placeholder(edit input: scan.Scanner) -> Part {
+fn parse_placeholder(edit input: scan.Scanner, scope: Scope) -> Part {
   name = parse_name(edit input)
   if not input.eat_token(",") { return :value(name) }
   match parse_name(edit input) {
-    "select" => :select(parse_select(edit input, name))
-    else => fail input.error("expected select")
+    "number" => :number(name)
+    "select" => :select(parse_select(edit input, scope, name))
+    "plural" => :plural(parse_plural(edit input, scope.language, name))
+    else => fail input.error("expected number, select or plural")
   }
 }
 
-fn parse_select(edit input: scan.Scanner, name: Str) -> Select {
-  var arms = parse_arms(edit input)
+fn parse_select(edit input: scan.Scanner, scope: Scope, name: Str) -> Select {
+  var arms = parse_arms(edit input, scope)
   other = arms.swap_remove("other") else fail input.error("a select needs an arm for other")
   Select { name, arms, other }
 }
 
+// A missing form is refused, since a stand-in would be bad grammar that only some counts reveal.
+fn parse_plural(edit input: scan.Scanner, language: Tag, name: Str) -> Plural {
+  rule = Rule.of(language) else fail input.error("the plural rule of {language.text} isn't known")
+  var exact = Map<Int, Template>(), forms = Map<Form, Template>()
+  for label, arm in parse_arms(edit input, Scope { language, count: name }) {
+    if label.strip_prefix("=")?.to_int() is some(count) and label == "={count}" {
+      exact[count] = arm
+    } else if Form.from_name(label) is some(form) and rule.forms().has(form) {
+      forms[form] = arm
+    } else {
+      fail input.error("{language.text} has no plural form called {label}")
+    }
+  }
+
+  for form in rule.forms() {
+    if not forms.has(form) {
+      fail input.error("{language.text} needs an arm for {form.name}")
+    }
+  }
+
+  Plural { name, exact, forms }
+}
+
 // Returns each arm by its label.
-fn parse_arms(edit input: scan.Scanner) -> Map<Text, Template> {
+fn parse_arms(edit input: scan.Scanner, scope: Scope) -> Map<Text, Template> {
   input.expect_token(",")
   var arms = Map<Text, Template>()
   while input.skip_to_token() is some(next) and next != '}' {
-    label = parse_name(edit input)
+    label = if input.eat("=") { "={parse_name(edit input)}" } else { parse_name(edit input) }
     if arms.has(label) { fail input.error("there are two arms for {label}") }
     input.expect_token(`{`)
-    arms[label] = parse_parts(edit input)
+    arms[label] = parse_parts(edit input, scope)
     input.expect_token(`}`)
   }
 

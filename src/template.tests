@@ -1,5 +1,7 @@
-fn problem(text: Str) -> Text {
-  _ = parse(text) catch e { return e.message }
+import ./helpers { tag }
+
+fn problem(text: Str, language: Str = "en") -> Text {
+  _ = parse(text, tag(language)) catch e { return e.message }
   "accepted"
 }
 
@@ -13,6 +15,19 @@ test "a select has one arm for each label, and one for other" {
   expect problem(`{a, select, x {1}}`) == "a select needs an arm for other"
   expect problem(`{a, select, x {1} x {2} other {}}`) == "there are two arms for x"
   expect problem(`{a, date}`).starts_with("expected")
+}
+
+test "a plural has exactly the forms of its language" {
+  english = `{n, plural, one {# file} other {# files}}`
+  expect problem(english, "en") == "accepted"
+  expect problem(english, "pl") == "pl needs an arm for few"
+  expect problem(english, "ja") == "ja has no plural form called one"
+  expect problem(`{n, plural, =1 {} =01 {} other {}}`, "ja") == "ja has no plural form called =01"
+}
+
+test "a language with no known rule can have any wording but a plural" {
+  expect problem(`{n, plural, other {}}`, "tlh") == "the plural rule of tlh isn't known"
+  expect problem(`nuqneH, {name}`, "tlh") == "accepted"
 }
 
 test "nesting has a limit" {
