@@ -1,10 +1,16 @@
 // All the wording that the server knows. It never changes once it's loaded.
 import ./language { Offer, Tag }
 import ./numbers { NumberStyle }
-import ./template { Template }
+import ./template { Template, TermForm }
+
+// A brand's word for something, in each of its grammatical forms. The catalog names those freely.
+pub type Term = Map<Text, Text>
+
+// A message's text, and the forms of terms that it can't be used without.
+pub data Wording { template: Template, needs: List<TermForm> }
 
 // One owner's wording in one language.
-pub data Section { numbers: NumberStyle?, messages: Map<Text, Template> }
+pub data Section { numbers: NumberStyle?, terms: Map<Text, Term>, messages: Map<Text, Wording> }
 
 // One owner's wording, by language. The owner is the agency or a brand.
 pub type Book = Map<Tag, Section>
@@ -25,6 +31,8 @@ pub data Source { section: read Section, language: Tag, is_shared: Bool }
 // The sections that can serve one of a brand's languages, best first. The brand's own come first,
 // so its wording for en is preferred to the shared wording for en-GB.
 pub fn Brand.sources(self, common: Book, offered: Tag) -> List<Source> {
+  from self, common
+
   sources_in(@book, offered, is_shared: false) + sources_in(common, offered, is_shared: true)
 }
 
@@ -45,4 +53,25 @@ pub fn number_style(sources: [Source]) -> read NumberStyle? {
   }
 
   none
+}
+
+pub data TermText { text: Str, is_shared: Bool }
+
+// All of a term's forms come from the best source that has the term. Filling a gap from the next
+// source would mix two words, such as the brand's noun and the shared one's gender.
+pub fn find_term(sources: [Source], wanted: TermForm) -> TermText? {
+  from sources
+
+  source = try sources.first_where(each => each.section.terms.has(wanted.term))
+  TermText {
+    text: try source.section.terms[wanted.term].get(wanted.form),
+    is_shared: source.is_shared,
+  }
+}
+
+// This ignores the values, so that a message's language doesn't change with its count.
+pub fn Wording.missing_term(self, sources: [Source]) -> read TermForm? {
+  from self
+
+  @needs.first_where(wanted => find_term(sources, wanted) is none)
 }

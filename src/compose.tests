@@ -5,7 +5,10 @@ const shared_file = `
   {"wording": {
     "en": {
       "numbers": {"decimal": ".", "group": ","},
+      "terms": {"folder": {"plain": "folder"}},
       "messages": {
+        "welcome": "Welcome to {@product.plain}", "empty": "This {@folder.plain} is empty",
+        "where": "{n, select, 1 {Here} other {In a {@folder.plain}}}",
         "hello": "Hello", "bye": "Goodbye", "color": "Color", "help": "Help",
         "days": "{n, plural, one {# day} other {# days}}"
       }
@@ -13,7 +16,11 @@ const shared_file = `
     "en-GB": {"messages": {"hello": "Good day", "color": "Colour"}},
     "pl": {
       "numbers": {"decimal": ",", "group": " ", "group_from": 5},
+      "terms": {"folder": {"nominative": "Folder", "genitive": "folderu", "gender": "masculine"}},
       "messages": {
+        "welcome": "Witamy w {@product.locative}",
+        "empty": "{@folder.nominative} jest {@folder.gender, select, feminine {pusta} other {pusty}}",
+        "leave": "{n, select, 1 {Wyjdź} other {Wyjdź z {@folder.genitive}}}",
         "hello": "Cześć", "polish": "Tylko po polsku",
         "files": "{n, plural, one {# plik} few {# pliki} many {# plików} other {# pliku}}"
       }
@@ -38,8 +45,21 @@ const acme_file = `
   }
   `
 
+const bee_file = `
+  {
+    "languages": ["en-GB", "pl"],
+    "wording": {
+      "en-GB": {"terms": {"product": {"plain": "{Bee}"}, "folder": {"plain": "hive"}}},
+      "pl": {"terms": {
+        "product": {"nominative": "Pszczoła", "locative": "Pszczole"},
+        "folder": {"nominative": "Teczka", "gender": "feminine"}
+      }}
+    }
+  }
+  `
+
 // Returns the text, its language and the fallbacks.
-fn ask(language: Str, key: Str, n: Str = "1") -> Text {
+fn ask(language: Str, key: Str, n: Str = "1", brand_file: Str = acme_file) -> Text {
   request = Request {
     brand: "acme",
     language: tag(language),
@@ -48,7 +68,7 @@ fn ask(language: Str, key: Str, n: Str = "1") -> Text {
   }
 
   common = loading.parse_shared(shared_file)
-  message = compose(common, loading.parse_brand("acme", acme_file, common), request)
+  message = compose(common, loading.parse_brand("acme", brand_file, common), request)
   "{message.text} | {message.language.text} | {message.fallbacks.map(each => each.name).join(" ")}"
 }
 
@@ -84,4 +104,29 @@ test "plurals and numbers follow the text that was selected, and not the reader"
   expect ask("pl", "hours", "5") == "5 hodin | cs | other_language shared_wording"
   expect ask("fr", "days", "0") == "0 days | en | other_language shared_wording"
   expect ask("pl", "days", "1234.5") == "1,234.5 days | en | other_language shared_wording"
+}
+
+test "shared wording takes the brand's term in the form that it asks for, and agrees with it" {
+  expect ask("pl", "welcome", brand_file: bee_file) == "Witamy w Pszczole | pl | shared_wording"
+  expect ask("pl", "empty", brand_file: bee_file) == "Teczka jest pusta | pl | shared_wording"
+}
+
+test "wording in a parent language takes the terms of the brand's variety" {
+  expect ask(each("en-GB", "en-US"), "empty", brand_file: bee_file)
+    == "This hive is empty | en | related_language shared_wording"
+}
+
+test "a shared term stands in for one that the brand lacks, and is reported if it was used" {
+  expect ask("pl", "empty") == "Folder jest pusty | pl | shared_wording shared_term"
+  expect ask("en", "where", "2") == "In a folder | en | shared_wording shared_term"
+  expect ask("en", "where", "1") == "Here | en | shared_wording"
+}
+
+test "a wording is passed over if a form is missing, and the next has terms in its own language" {
+  expect ask("pl", "welcome", brand_file: bee_file.replace("locative", "dative"))
+    == `Welcome to {Bee} | en | other_language shared_wording missing_term`
+}
+
+test "a gap in the brand's term isn't filled from the shared one, whatever the values" {
+  expect ask("pl", "leave", each("1", "2"), bee_file) fails Refusal.missing_term
 }

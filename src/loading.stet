@@ -4,7 +4,7 @@ import io
 import json
 import scan
 import system
-import ./catalog { Book, Brand, Catalog, Section, number_style }
+import ./catalog { Book, Brand, Catalog, Section, Wording, number_style }
 import ./language { Offer, Tag }
 import ./numbers { NumberStyle }
 import ./template { Template }
@@ -100,12 +100,18 @@ fn read_book(node: json.Node, is_used: fn(Tag) -> Bool) -> Book {
       fail section.error("would never be used by the brand's languages")
     }
 
-    section.deny_unknown_names(["numbers", "messages"])
+    section.deny_unknown_names(["numbers", "terms", "messages"])
     Section {
       numbers: section.get("numbers").map(style => style.decode_strict<NumberStyle>()),
-      messages: read_members(section.at("messages"), message => read_template(message, language)),
+      terms: read_members(section.at("terms"), term => read_members(term, form => form.text())),
+      messages: read_members(section.at("messages"), message => read_wording(message, language)),
     }
   })
+}
+
+fn read_wording(node: json.Node, language: Tag) -> Wording {
+  parsed = read_template(node, language)
+  Wording { needs: template.term_forms(parsed), template: parsed }
 }
 
 fn read_template(node: json.Node, language: Tag) -> Template {

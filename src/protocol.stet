@@ -92,6 +92,7 @@ fn refusal_reply(id: json.RawJson?, refusal: Refusal) -> Text {
   reply = match refusal {
     :unknown_brand => refused(id, "unknown_brand")
     :no_wording => refused(id, "no_wording")
+    :missing_term => refused(id, "missing_term")
     :bad_value(:missing(name)) => refused(id, "missing_value").text("value", name)
     :bad_value(:not_a_number(name)) => refused(id, "not_a_number").text("value", name)
   }

@@ -1,31 +1,52 @@
-// Fills in a template. Values are only ever copied into the text, and never parsed as wording.
+// Fills in a template. Values and terms are only ever copied into the text, and never parsed as
+// wording.
+import ./catalog { Source, find_term, number_style }
 import ./language { Tag }
 import ./numbers { Number, NumberStyle }
 import ./plural { Rule }
-import ./template { Plural, Template }
+import ./template { Plural, Subject, Template }
 
 pub type Values = Map<Text, Text>
 
 pub type BadValue = missing(name: Text) | not_a_number(name: Text)
 
-// `language` is the one that the template is written in. The reader's isn't known here.
-pub data Context { language: Tag, style: read NumberStyle, values: read Values }
+// `language` is the one that the template is written in. The reader's isn't known here. `sources`
+// have to have every term that the template asks for.
+pub data Context { language: Tag, sources: [Source], values: read Values }
 
-pub fn render(template: Template, context: Context) -> Text fails BadValue {
-  var text = ""
+pub data Rendered { text: Text = "", has_shared_term: Bool = false }
+
+pub fn render(template: Template, context: Context) -> Rendered fails BadValue {
+  var rendered = Rendered {}
+  rendered.add(template, context)
+  rendered
+}
+
+fn Rendered.add(edit self, template: Template, context: Context) fails BadValue {
   for part in template {
     match part {
-      :words(words) => text.add(words)
-      :value(name) => text.add(context.value(name))
-      :number(name) => text.add(context.style.format(context.number(name)))
+      :words(words) => @text.add(words)
+      :insert(subject) => @text.add(@look_up(subject, context))
+      :number(name) => @text.add(context.style().format(context.number(name)))
       :select(select) =>
-        text.add(render(select.arms.get(context.value(select.name)) else select.other, context))
+        @add(select.arms.get(@look_up(select.subject, context)) else select.other, context)
       :plural(choice) =>
-        text.add(render(plural_arm(choice, context.language, context.number(choice.name)), context))
+        @add(plural_arm(choice, context.language, context.number(choice.name)), context)
     }
   }
+}
 
-  text
+fn Rendered.look_up(edit self, subject: Subject, context: Context) -> Str fails BadValue {
+  from context
+
+  match subject {
+    :value(name) => context.value(name)
+    :term(wanted) => {
+      found = find_term(context.sources, wanted) else panic("a wording is only used with its terms")
+      if found.is_shared { @has_shared_term = true }
+      found.text
+    }
+  }
 }
 
 fn plural_arm(choice: Plural, language: Tag, count: Number) -> read Template {
@@ -36,7 +57,13 @@ fn plural_arm(choice: Plural, language: Tag, count: Number) -> read Template {
   choice.forms.get(rule.form(count)) else panic("a plural has every form of its language")
 }
 
+fn Context.style(self) -> read NumberStyle {
+  number_style(@sources) else panic("a brand only loads if each of its languages has a style")
+}
+
 fn Context.value(self, name: Str) -> Str fails BadValue {
+  from self
+
   @values.get(name) else fail :missing(name)
 }
 

@@ -1,10 +1,17 @@
+import ./catalog { Section }
 import ./helpers { tag }
 import ./template as templates
 
 fn fill(text: Str, given: [(Text, Text)] = [], language: Str = "en") -> Text {
-  style = NumberStyle { decimal: ",", group: " " }
+  numbers = NumberStyle { decimal: ",", group: " " }
+  section = Section { numbers, terms: Map(), messages: Map() }
+  sources = [Source { section, language: tag(language), is_shared: false }]
   values = Map.of_pairs(copy given)
-  render(templates.parse(text, tag(language)), Context { language: tag(language), style, values })
+  render(templates.parse(text, tag(language)), Context {
+    language: tag(language),
+    sources,
+    values,
+  }).text
 }
 
 expect fill(`Hello, { name }!`, [("name", "Ola"), ("unused", "x")]) == "Hello, Ola!"

@@ -4,6 +4,8 @@
 //     {role, select, owner {Your file} other {A file}}
 //     {size, number} MB
 //     {count, plural, =0 {No files} one {# file} other {# files}}
+//     Witamy w {@product.locative}
+//     {@product.gender, select, feminine {gotowa} other {gotowy}}
 //
 // A backslash quotes a brace, a # or itself. An apostrophe is just an apostrophe, since ICU's
 // quoting would swallow the placeholder in French such as l'{name}.
@@ -13,14 +15,14 @@ import ./plural { Form, Rule }
 
 pub type Template = List<Part>
 
-pub type Part =
-  | words(Text)
-  | value(name: Text)
-  | number(name: Text)
-  | select(Select)
-  | plural(Plural)
+pub type Part = words(Text) | insert(Subject) | number(name: Text) | select(Select) | plural(Plural)
 
-pub data Select { name: Text, arms: Map<Text, Template>, other: Template }
+pub type Subject = value(name: Text) | term(TermForm)
+
+// One grammatical form of a brand's term, or a fact about it, such as its gender.
+pub data TermForm { term: Text, form: Text }
+
+pub data Select { subject: Subject, arms: Map<Text, Template>, other: Template }
 
 // `forms` has exactly those of the language that the template was parsed for.
 pub data Plural { name: Text, exact: Map<Int, Template>, forms: Map<Form, Template> }
@@ -39,6 +41,26 @@ pub fn parse(text: Str, language: Tag) -> Template fails scan.ParseError {
 
   if not input.is_at_end() { fail input.error("this brace closes nothing") }
   parts
+}
+
+// Every form that the template may ask for, in any of its arms.
+pub fn term_forms(template: Template) -> List<TermForm> {
+  template.flat_map(part => match part {
+    :words(_) | :number(_) => []
+    :insert(subject) => subject.term_forms()
+    :select(select) => select.subject.term_forms() + in_arms(select.arms) + term_forms(select.other)
+    :plural(choice) => in_arms(choice.exact) + in_arms(choice.forms)
+  })
+}
+
+fn in_arms<K: Key>(arms: Map<K, Template>) -> List<TermForm> {
+  var found = List<TermForm>()
+  for _, arm in arms { found += term_forms(arm) }
+  found
+}
+
+fn Subject.term_forms(self) -> List<TermForm> {
+  if self is :term(wanted) { [wanted] } else { [] }
 }
 
 // Stops at the end, or before a closing brace.
@@ -76,21 +98,31 @@ fn parse_name(edit input: scan.Scanner) -> Text {
   name
 }
 
+fn parse_subject(edit input: scan.Scanner) -> Subject {
+  if not input.eat_token("@") { return :value(parse_name(edit input)) }
+  term = parse_name(edit input)
+  input.expect_token(".")
+  :term(TermForm { term, form: parse_name(edit input) })
+}
+
 fn parse_placeholder(edit input: scan.Scanner, scope: Scope) -> Part {
-  name = parse_name(edit input)
-  if not input.eat_token(",") { return :value(name) }
-  match parse_name(edit input) {
+  subject = parse_subject(edit input)
+  if not input.eat_token(",") { return :insert(subject) }
+  kind = parse_name(edit input)
+  if kind == "select" { return :select(parse_select(edit input, scope, subject)) }
+
+  :value(name) = subject else fail input.error("expected select, since a term isn't a number")
+  match kind {
     "number" => :number(name)
-    "select" => :select(parse_select(edit input, scope, name))
     "plural" => :plural(parse_plural(edit input, scope.language, name))
     else => fail input.error("expected number, select or plural")
   }
 }
 
-fn parse_select(edit input: scan.Scanner, scope: Scope, name: Str) -> Select {
+fn parse_select(edit input: scan.Scanner, scope: Scope, take subject: Subject) -> Select {
   var arms = parse_arms(edit input, scope)
   other = arms.swap_remove("other") else fail input.error("a select needs an arm for other")
-  Select { name, arms, other }
+  Select { subject, arms, other }
 }
 
 // A missing form is refused, since a stand-in would be bad grammar that only some counts reveal.

@@ -30,6 +30,16 @@ test "a language with no known rule can have any wording but a plural" {
   expect problem(`nuqneH, {name}`, "tlh") == "accepted"
 }
 
+test "a term is always asked for in a form" {
+  expect problem(each(`{@product}`, `{@product.}`, `{@product.name, number}`))
+    .starts_with("expected")
+}
+
+test "a term is found in every kind of arm" {
+  text = `{@a.x}{@b.x, select, y {{@c.x}} other {{n, plural, =0 {{@d.x}} other {{@e.x}}}}}`
+  expect term_forms(parse(text, tag("ja"))).map(wanted => wanted.term).join("") == "abcde"
+}
+
 test "nesting has a limit" {
   expect problem(`{a, select, other {`.repeat(10) + `}}`.repeat(10)) == "accepted"
   expect problem(`{a, select, other {`.repeat(10_000)) == "this is nested too deeply"
