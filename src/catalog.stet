@@ -7,7 +7,10 @@ import ./template { Template, TermForm }
 pub type Term = Map<Text, Text>
 
 // A message's text, and the forms of terms that it can't be used without.
-pub data Wording { template: Template, needs: List<TermForm> }
+pub data Version { template: Template, needs: List<TermForm> }
+
+// A message in full, and then its approved shorter versions, in order of preference.
+pub data Wording { versions: List<Version> } where versions.size > 0
 
 // One owner's wording in one language.
 pub data Section { numbers: NumberStyle?, terms: Map<Text, Term>, messages: Map<Text, Wording> }
@@ -70,7 +73,7 @@ pub fn find_term(sources: [Source], wanted: TermForm) -> TermText? {
 }
 
 // This ignores the values, so that a message's language doesn't change with its count.
-pub fn Wording.missing_term(self, sources: [Source]) -> read TermForm? {
+pub fn Version.missing_term(self, sources: [Source]) -> read TermForm? {
   from self
 
   @needs.first_where(wanted => find_term(sources, wanted) is none)

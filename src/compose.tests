@@ -8,6 +8,8 @@ const shared_file = `
       "terms": {"folder": {"plain": "folder"}},
       "messages": {
         "welcome": "Welcome to {@product.plain}", "empty": "This {@folder.plain} is empty",
+        "save": ["Save {n}", "OK"],
+        "open": ["Open this folder", "Open {@product.plain}", "Open it", "Go"],
         "where": "{n, select, 1 {Here} other {In a {@folder.plain}}}",
         "hello": "Hello", "bye": "Goodbye", "color": "Color", "help": "Help",
         "days": "{n, plural, one {# day} other {# days}}"
@@ -20,6 +22,7 @@ const shared_file = `
       "messages": {
         "welcome": "Witamy w {@product.locative}",
         "empty": "{@folder.nominative} jest {@folder.gender, select, feminine {pusta} other {pusty}}",
+        "save": "Zapisz {n}",
         "leave": "{n, select, 1 {Wyjdź} other {Wyjdź z {@folder.genitive}}}",
         "hello": "Cześć", "polish": "Tylko po polsku",
         "files": "{n, plural, one {# plik} few {# pliki} many {# plików} other {# pliku}}"
@@ -41,7 +44,7 @@ const acme_file = `
   {
     "languages": ["en", "en-GB", "pl", "cs", "fr"],
     "fallbacks": {"pl": ["cs"]},
-    "wording": {"en": {"messages": {"hello": "Howdy", "bye": "So long"}}}
+    "wording": {"en": {"messages": {"hello": "Howdy", "bye": "So long", "save": "Stash {n}"}}}
   }
   `
 
@@ -59,12 +62,19 @@ const bee_file = `
   `
 
 // Returns the text, its language and the fallbacks.
-fn ask(language: Str, key: Str, n: Str = "1", brand_file: Str = acme_file) -> Text {
+fn ask(
+  language: Str,
+  key: Str,
+  n: Str = "1",
+  brand_file: Str = acme_file,
+  max_length: Size = 100,
+) -> Text {
   request = Request {
     brand: "acme",
     language: tag(language),
     key,
     values: Map.of_pairs([("n", n)]),
+    max_length,
   }
 
   common = loading.parse_shared(shared_file)
@@ -129,4 +139,29 @@ test "a wording is passed over if a form is missing, and the next has terms in i
 
 test "a gap in the brand's term isn't filled from the shared one, whatever the values" {
   expect ask("pl", "leave", each("1", "2"), bee_file) fails Refusal.missing_term
+}
+
+test "the first version that fits is used, to the last character" {
+  expect ask("en", "open", max_length: 16) == "Open this folder | en | shared_wording"
+  expect ask("en-GB", "open", "", bee_file, 15)
+    == `Open {Bee} | en | related_language shared_wording shorter_version`
+  expect ask("en-GB", "open", "", bee_file, 2)
+    == "Go | en | related_language shared_wording shorter_version"
+  expect ask("en", "open", max_length: 1) fails Refusal.too_long(2)
+}
+
+test "a shorter version that lacks a term is passed over" {
+  expect ask("en", "open", max_length: 15)
+    == "Open it | en | shared_wording missing_term shorter_version"
+}
+
+test "another owner's or language's version isn't an approved shorter one" {
+  expect ask("en", "save", max_length: 6) fails Refusal.too_long(7)
+  expect ask("pl", "save", max_length: 7) fails Refusal.too_long(8)
+}
+
+test "values count toward the length, in characters as a reader sees them" {
+  one_character = each("ż", "z\u{307}", "🇵🇱", "👩\u{200d}👩\u{200d}👧")
+  expect ask("en", "save", one_character, max_length: 7) == "Stash {one_character} | en | "
+  expect ask("en", "save", one_character + "x", max_length: 7) fails Refusal.too_long(8)
 }

@@ -4,7 +4,7 @@ import io
 import json
 import scan
 import system
-import ./catalog { Book, Brand, Catalog, Section, Wording, number_style }
+import ./catalog { Book, Brand, Catalog, Section, Version, Wording, number_style }
 import ./language { Offer, Tag }
 import ./numbers { NumberStyle }
 import ./template { Template }
@@ -109,9 +109,18 @@ fn read_book(node: json.Node, is_used: fn(Tag) -> Bool) -> Book {
   })
 }
 
+// A wording is a text, or a list of a text and its shorter versions.
 fn read_wording(node: json.Node, language: Tag) -> Wording {
+  if node.as_list() is none { return Wording { versions: [read_version(node, language)] } }
+  Wording { versions: node.list(min_items: 1, item => read_version(item, language)) }
+}
+
+fn read_version(node: json.Node, language: Tag) -> Version {
   parsed = read_template(node, language)
-  Wording { needs: template.term_forms(parsed), template: parsed }
+
+  // Translators' tools export what isn't translated yet as an empty text, and it would always fit.
+  if parsed.is_empty() { fail node.error("can't be empty") }
+  Version { needs: template.term_forms(parsed), template: parsed }
 }
 
 fn read_template(node: json.Node, language: Tag) -> Template {

@@ -31,3 +31,9 @@ test "each of a brand's languages needs a way to write numbers" {
   expect brand_problem(own) == "accepted"
   expect brand_problem(own.replace(`","`, `""`)).contains("can't be empty")
 }
+
+test "a message can't be empty" {
+  hi = each(`""`, `[]`, `["Hi", ""]`)
+  expect brand_problem(`{"languages": ["en"], "wording": {"en": {"messages": {"hi": ` + hi + `}}}}`)
+    .starts_with(`"wording.en.messages.hi`)
+}

@@ -36,7 +36,7 @@ fn send(client: Str, datagram: Str) -> Text {
 }
 
 fn request(brand: Str, key: Str) -> Text {
-  `{"brand":"` + brand + `","language":"en","key":"` + key + `"}`
+  `{"brand":"` + brand + `","language":"en","max_length":20,"key":"` + key + `"}`
 }
 
 const acme_hello = `{"status":"ok","text":"Howdy","language":"en","fallbacks":[]}`

@@ -44,12 +44,13 @@ fn read_id(node: json.Node) -> json.RawJson? {
 }
 
 fn read_request(root: json.Node) -> Request {
-  root.deny_unknown_names(["id", "brand", "language", "key", "values"])
+  root.deny_unknown_names(["id", "brand", "language", "key", "values", "max_length"])
   Request {
     brand: root.at("brand").text(),
     language: Tag.from_json(root.at("language")),
     key: root.at("key").text(),
     values: read_values(root.at("values")),
+    max_length: root.at("max_length").decode_strict<Size>(),
   }
 }
 
@@ -93,6 +94,7 @@ fn refusal_reply(id: json.RawJson?, refusal: Refusal) -> Text {
     :unknown_brand => refused(id, "unknown_brand")
     :no_wording => refused(id, "no_wording")
     :missing_term => refused(id, "missing_term")
+    :too_long(shortest) => refused(id, "too_long").put("shortest", shortest)
     :bad_value(:missing(name)) => refused(id, "missing_value").text("value", name)
     :bad_value(:not_a_number(name)) => refused(id, "not_a_number").text("value", name)
   }

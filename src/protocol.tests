@@ -14,8 +14,14 @@ fn small_catalog() -> Catalog {
 }
 
 // `more` is the rest of the request's members.
-fn ask(more: Str, key: Str = "hello") -> Text {
-  request = `{"brand": "acme", "language": "en", "key": "` + key + `", ` + more + `}`
+fn ask(more: Str, key: Str = "hello", max_length: Str = "100000") -> Text {
+  request = `{"brand": "acme", "language": "en", "key": "`
+    + key
+    + `", "max_length": `
+    + max_length
+    + ", "
+    + more
+    + `}`
   answer(small_catalog(), request) else panic("there was no reply")
 }
 
@@ -32,6 +38,16 @@ test "a refusal names the value that's missing, or isn't a number" {
   expect ask(`"values": {"size": "big"}`, "size")
     == `{"status":"refused","reason":"not_a_number","value":"size"}`
   expect ask(`"values": {}`) == `{"status":"refused","reason":"missing_value","value":"name"}`
+}
+
+test "a message that's too long is refused with the space that it needs" {
+  expect ask(`"values": {"name": "Ola"}`, max_length: each("0", "9"))
+    == `{"status":"refused","reason":"too_long","shortest":10}`
+}
+
+test "the space has to be a count" {
+  expect member(ask(`"values": {}`, max_length: each("-1", "1.5", "null", "1e99")), "reason")
+    == "bad_request"
 }
 
 test "an id comes back with every kind of reply" {
