@@ -1,8 +1,9 @@
-// brand-words --catalog FOLDER --listen HOST:PORT
+// brand-words --catalog FOLDER --listen HOST:PORT [--allow NETWORK]...
 //
 // A UDP server that returns finished interface messages in a brand's own wording. It keeps nothing
 // between requests, so a caller whose reply was lost just asks again.
 
+import addr
 import cli
 import io
 import net
@@ -16,8 +17,9 @@ import ./protocol
 const max_request_size = 65_535
 
 data Options is cli.Cli {
-  catalog: cli.File,    // the folder that has shared.json and brands/
-  listen: net.Address,  // where services send their requests
+  catalog: cli.File,      // the folder that has shared.json and brands/
+  listen: net.Address,    // where services send their requests
+  allow: List<addr.Net>,  // a network to answer besides this machine, such as 10.0.0.0/8
 }
 
 data Datagram { sender: net.Peer, bytes: List<u8> }
@@ -31,7 +33,15 @@ fn next_datagram(socket: net.Socket) -> tasks.Next<Datagram> {
   }
 }
 
-fn handle_datagram(socket: net.Socket, catalog: Catalog, datagram: Datagram) {
+// A sender's address can be forged, and a reply can be larger than its request. A server that
+// answered everyone would give its wording away, and could be used to flood a stranger.
+fn is_allowed(sender: addr.Addr, networks: [addr.Net]) -> Bool {
+  sender.unmapped().scope() is :loopback or networks.any(network => network.contains(sender))
+}
+
+fn handle_datagram(socket: net.Socket, catalog: Catalog, networks: [addr.Net], datagram: Datagram) {
+  sender = datagram.sender.endpoint() else return
+  if not is_allowed(sender.address, networks) { return }
   reply = protocol.answer(catalog, datagram.bytes) else return
 
   // To the caller, a reply that couldn't be sent is the same as one that the network lost.
@@ -39,11 +49,11 @@ fn handle_datagram(socket: net.Socket, catalog: Catalog, datagram: Datagram) {
 }
 
 // Returns true if it was canceled, and false if the socket failed.
-fn serve(socket: net.Socket, catalog: Catalog) -> Bool {
+fn serve(socket: net.Socket, catalog: Catalog, networks: [addr.Net]) -> Bool {
   tasks.workers<Datagram>(
     limits: tasks.request_limits,
     () => next_datagram(socket),
-    datagram => handle_datagram(socket, catalog, datagram),
+    datagram => handle_datagram(socket, catalog, networks, datagram),
   )
   tasks.is_canceled()
 }
@@ -56,7 +66,9 @@ fn main() -> u8 {
   _serving = serving.begin()
   socket = net.listen_udp(options.listen.host, options.listen.port)
   Console.line("listening on {options.listen}")
-  was_told_to_stop =
-    tasks.cancel_when(() => serve(socket, catalog), () => { _ = Signal.wait_for_term() })
+  was_told_to_stop = tasks.cancel_when(
+    () => serve(socket, catalog, options.allow),
+    () => { _ = Signal.wait_for_term() },
+  )
   if was_told_to_stop { 0 } else { io.report(1, "brand-words: the socket failed") }
 }

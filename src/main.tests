@@ -1,4 +1,5 @@
 // These tests run the real main on a simulated network and clock.
+import tasks
 import server/scenarios { checkpoint, run_command, send_sigterm, udp_connect_to, write_bytes }
 
 with scenarios
@@ -69,6 +70,28 @@ test "a datagram that isn't a request gets no reply, and the server carries on" 
     expect send("a", each("hello", "[]", `{"brand":`, acme_hello)) == ""
     expect send("a", request("acme", "hello")) == acme_hello
   })
+}
+
+// With `only: []` there are no faults, and just the order of the server's tasks changes.
+test "callers that ask at once each get their own brand's reply" {
+  with_server(() => {
+    brands = ["acme", "birch", "acme", "birch"]
+    replies = simulate(only: [], () => {
+      tasks.map_index(brands.size, i => send("client-{i}", request(brands[i], "hello")))
+    })
+
+    expect replies == [acme_hello, shared_hello, acme_hello, shared_hello]
+  })
+}
+
+fn allows(sender: Str, networks: Str) -> Bool {
+  is_allowed(addr.parse(sender) else panic("not an address"), addr.parse_nets(networks))
+}
+
+test "only this machine and the listed networks are answered" {
+  expect allows(each("127.0.0.1", "::1", "::ffff:127.0.0.1"), "")
+  expect allows(each("10.1.2.3", "::ffff:10.1.2.3", "fd00::5"), "10.1.0.0/16,fd00::/8")
+  expect not allows(each("10.1.2.3", "203.0.113.9", "0.0.0.0"), each("", "10.2.0.0/16"))
 }
 
 test "a broken catalog stops the server from starting" {
