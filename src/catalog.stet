@@ -27,6 +27,8 @@ pub fn Catalog.new(take common: Book) -> Catalog { Catalog { common, brands: Map
 
 pub fn Catalog.brand(self, name: Str) -> read Brand? { @brands.get(name) }
 
+pub fn Catalog.brand_names(self) -> List<Text> { @brands.keys() }
+
 pub fn Catalog.add_brand(edit self, name: Str, take brand: Brand) { @brands[name] = brand }
 
 pub data Source { section: read Section, language: Tag, is_shared: Bool }

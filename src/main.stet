@@ -1,4 +1,5 @@
 // brand-words --catalog FOLDER --listen HOST:PORT [--allow NETWORK]...
+// brand-words --catalog FOLDER --check
 //
 // A UDP server that returns finished interface messages in a brand's own wording. It keeps nothing
 // between requests, so a caller whose reply was lost just asks again.
@@ -8,8 +9,10 @@ import cli
 import io
 import net
 import serving
+import system
 import tasks
 import ./catalog { Catalog }
+import ./gaps
 import ./loading
 import ./protocol
 
@@ -18,8 +21,9 @@ const max_request_size = 65_535
 
 data Options is cli.Cli {
   catalog: cli.File,      // the folder that has shared.json and brands/
-  listen: net.Address,    // where services send their requests
+  listen: net.Address?,   // where services send their requests
   allow: List<addr.Net>,  // a network to answer besides this machine, such as 10.0.0.0/8
+  check: Bool,            // only check the catalog, and list the terms that brands lack
 }
 
 data Datagram { sender: net.Peer, bytes: List<u8> }
@@ -63,9 +67,16 @@ fn main() -> u8 {
   options = cli.read<Options>("brand-words") catch e { return cli.report(e) }
   catalog = loading.load(options.catalog.path()) catch e { return io.report(2, "brand-words: {e}") }
 
+  if options.check {
+    for gap in gaps.find(catalog) { Console.line("{system.unquoted_line(gap)}") }
+    return 0
+  }
+
+  address =
+    options.listen else return cli.report(cli.invalid("brand-words", "give --listen or --check"))
   _serving = serving.begin()
-  socket = net.listen_udp(options.listen.host, options.listen.port)
-  Console.line("listening on {options.listen}")
+  socket = net.listen_udp(address.host, address.port)
+  Console.line("listening on {address}")
   was_told_to_stop = tasks.cancel_when(
     () => serve(socket, catalog, options.allow),
     () => { _ = Signal.wait_for_term() },

@@ -106,6 +106,21 @@ test "a broken catalog stops the server from starting" {
   })
 }
 
+test "a check lists the terms that brands lack, but not for wording that they've replaced" {
+  files: List<(Str, [u8])> = [
+    ("words/shared.json", shared_file.replace("Hello", `Hello from {@product.plain}`)),
+    ("words/brands/acme.json", acme_file),
+    ("words/brands/birch.json", birch_file),
+  ]
+  scenarios.run(main, autostart: false, files: files, () => {
+    ended = run_command("--catalog words --check")
+    expect ended.exit_code == 0
+    expect ended.stdout == "birch en: hello needs @product.plain\n"
+    expect run_command("--catalog words").exit_code == 2
+    expect run_command("--catalog nowhere --check").exit_code == 2
+  })
+}
+
 test "SIGTERM stops the server at once" {
   with_server(() => {
     since = checkpoint()

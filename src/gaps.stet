@@ -1,0 +1,34 @@
+// Finds wording that a brand can't use for lack of a term, before a reader meets the fallback.
+import ./catalog { Catalog, Source }
+
+// Returns a line for each gap.
+pub fn find(catalog: Catalog) -> List<Text> {
+  var lines = List<Text>()
+  for name in catalog.brand_names() {
+    brand = catalog.brand(name) else panic("a listed brand exists")
+    for offered in brand.offer.languages {
+      for gap in gaps_in(brand.sources(catalog.common, offered)) {
+        lines.push("{name} {offered.text}: {gap}")
+      }
+    }
+  }
+
+  lines
+}
+
+// Only looks at each key's best wording, since a brand needs no terms for what it has replaced.
+fn gaps_in(sources: [Source]) -> List<Text> {
+  var gaps = List<Text>(), seen = Set<Text>()
+  for source in sources {
+    for key, wording in source.section.messages {
+      if not seen.add(key) { continue }
+      for version in wording.versions {
+        if version.missing_term(sources) is some(wanted) {
+          gaps.push_unique("{key} needs @{wanted.term}.{wanted.form}")
+        }
+      }
+    }
+  }
+
+  gaps
+}
