@@ -29,7 +29,17 @@ pub fn Catalog.brand(self, name: Str) -> read Brand? { @brands.get(name) }
 
 pub fn Catalog.brand_names(self) -> List<Text> { @brands.keys() }
 
-pub fn Catalog.add_brand(edit self, name: Str, take brand: Brand) { @brands[name] = brand }
+pub fn Catalog.add_brand(edit self, name: Str, take brand: Brand) {
+  // A brand's wording is filed under its own name, and goes nowhere else.
+  claim identical(@brands.get(name), some(old brand))
+  claim every other: Text {
+    other == name or identical(@brands.get(other), (old @brands).get(other))
+  }
+
+  claim identical(@common, old @common)
+
+  @brands[name] = brand
+}
 
 pub data Source { section: read Section, language: Tag, is_shared: Bool }
 

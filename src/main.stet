@@ -44,6 +44,13 @@ fn is_allowed(sender: addr.Addr, networks: [addr.Net]) -> Bool {
 }
 
 fn handle_datagram(socket: net.Socket, catalog: Catalog, networks: [addr.Net], datagram: Datagram) {
+  // A reply is the answer to this datagram, and goes to its sender.
+  claim before Udp.reply(_, to, bytes) {
+    to == datagram.sender
+      and protocol.answer(catalog, datagram.bytes) is some(text)
+      and bytes == text.bytes
+  }
+
   sender = datagram.sender.endpoint() else return
   if not is_allowed(sender.address, networks) { return }
   reply = protocol.answer(catalog, datagram.bytes) else return

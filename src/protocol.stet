@@ -11,26 +11,50 @@ pub const max_reply_size = 65_507
 // An id has a limit so that there's always room to send it back with a refusal.
 const max_id_size = 200
 
-// Returns none for a datagram that isn't a JSON object, or that has a status, as every reply does.
-// Two servers that answered each other's refusals would never stop.
-pub fn answer(catalog: Catalog, datagram: [u8]) -> Text? {
-  document = json.parse(datagram) catch _ { return none }
-  root = document.root()
-  if root.as_object() is none or root.get("status") is not none { return none }
+type Incoming = request(id: json.RawJson?, Request) | invalid(id: json.RawJson?, detail: Text)
 
-  id = read_id(root.at("id")) catch e { return bad_request(none, e) }
-  reply = answer_request(catalog, id, root)
-  if reply.size <= max_reply_size { reply } else { refused(id, "reply_too_large").finish() }
+// Returns none if the datagram gets no reply.
+pub fn answer(catalog: Catalog, datagram: [u8]) -> Text? {
+  match try read_datagram(datagram) {
+    :request(id, request) => within_datagram(id, answer_request(catalog, id, request))
+    :invalid(id, detail) =>
+      within_datagram(id, refused(id, "bad_request").text("detail", detail).finish())
+  }
 }
 
-fn answer_request(catalog: Catalog, id: json.RawJson?, root: json.Node) -> Text {
-  request = read_request(root) catch e { return bad_request(id, e) }
+// No byte of a reply depends on another brand's wording, or even on which other brands exist.
+pub proof fn other_brands_make_no_difference(a: Catalog, b: Catalog, datagram: [u8]) {
+  require identical(a.common, b.common)
+  require if read_datagram(datagram) is some(:request(_, request)) {
+    identical(a.brand(request.brand), b.brand(request.brand))
+  }
+
+  claim answer(a, datagram) == answer(b, datagram)
+}
+
+fn answer_request(catalog: Catalog, id: json.RawJson?, request: Request) -> Text {
   brand = catalog.brand(request.brand) else return refusal_reply(id, :unknown_brand)
   message = compose(catalog.common, brand, request) catch refusal {
     return refusal_reply(id, refusal)
   }
 
   message_reply(id, message)
+}
+
+fn within_datagram(id: json.RawJson?, take reply: Text) -> Text {
+  if reply.size <= max_reply_size { reply } else { refused(id, "reply_too_large").finish() }
+}
+
+// Returns none for a datagram that isn't a JSON object, or that has a status, as every reply does.
+// Two servers that answered each other's refusals would never stop.
+fn read_datagram(datagram: [u8]) -> Incoming? {
+  document = json.parse(datagram) catch _ { return none }
+  root = document.root()
+  if root.as_object() is none or root.get("status") is not none { return none }
+
+  id = read_id(root.at("id")) catch e { return :invalid(none, e.public_message()) }
+  request = read_request(root) catch e { return :invalid(id, e.public_message()) }
+  :request(id, request)
 }
 
 fn read_id(node: json.Node) -> json.RawJson? {
@@ -83,10 +107,6 @@ fn message_reply(id: json.RawJson?, message: Message) -> Text {
 
 fn refused(id: json.RawJson?, reason: Str) -> json.Writer {
   begin_reply(id, "refused").text("reason", reason)
-}
-
-fn bad_request(id: json.RawJson?, error: json.Error) -> Text {
-  refused(id, "bad_request").text("detail", error.public_message()).finish()
 }
 
 fn refusal_reply(id: json.RawJson?, refusal: Refusal) -> Text {
