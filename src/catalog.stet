@@ -48,6 +48,11 @@ pub data Source { section: read Section, language: Tag, is_shared: Bool }
 pub fn Brand.sources(self, common: Book, offered: Tag) -> List<Source> {
   from self, common
 
+  claim every source in result {
+    book = if source.is_shared { common } else { @book }
+    identical(book.get(source.language), some(source.section))
+  }
+
   sources_in(@book, offered, is_shared: false) + sources_in(common, offered, is_shared: true)
 }
 
@@ -76,6 +81,16 @@ pub data TermText { text: Str, is_shared: Bool }
 // source would mix two words, such as the brand's noun and the shared one's gender.
 pub fn find_term(sources: [Source], wanted: TermForm) -> TermText? {
   from sources
+
+  // It's the very form that was asked for, from the first source that has the term.
+  claim if result is some(found) {
+    any index in 0..sources.size {
+      sources[index].section.terms.get(wanted.term) is some(term)
+        and term.get(wanted.form) == found.text
+        and found.is_shared == sources[index].is_shared
+        and every earlier in sources[..index] { not earlier.section.terms.has(wanted.term) }
+    }
+  }
 
   source = try sources.first_where(each => each.section.terms.has(wanted.term))
   TermText {

@@ -30,31 +30,70 @@ pub type Refusal =
 // The wording that will answer a request, and where it and its terms come from.
 data Choice { wording: read Wording, source: Source, sources: List<Source>, has_passed_over: Bool }
 
+// The version that fits, and whether one before it was passed over for lack of a term.
+data Fitted { index: Size, rendered: Rendered, has_passed_over: Bool }
+
 pub fn compose(common: Book, brand: Brand, request: Request) -> Message fails Refusal {
+  claim if succeeds { unicode.grapheme_count(result.text) <= request.max_length }
+
+  // The text is all of one rendered version of a wording, which is filed under the request's key,
+  // in the language that the reply names, by the owner that it names. It was rendered by that
+  // language's rules, and it's the full version unless the reply says otherwise.
+  claim if succeeds {
+    book = if result.fallbacks.has(:shared_wording) { common } else { brand.book }
+    wording = book[result.language].messages[request.key]
+    sources = choose(common, brand, request.language, request.key).sources
+    context = Context { language: result.language, sources, values: request.values }
+    index = fit(wording, context, request.max_length).index
+    result.text == render(wording.versions[index].template, context).text
+      and result.fallbacks.has(:shorter_version) == (index > 0)
+  }
+
+  // A change of language is reported exactly when there was one.
+  claim if succeeds {
+    (result.language != request.language)
+      == (result.fallbacks.has(:related_language) or result.fallbacks.has(:other_language))
+  }
+
   choice = choose(common, brand, request.language, request.key)
   language = choice.source.language
   context = Context { language, sources: choice.sources, values: request.values }
-  drafts = choice.wording.versions.map(version => draft(version, context))
-  (index, rendered) =
-    first_that_fits(drafts, request.max_length) else fail :too_long(shortest(drafts))
+  fitted = fit(choice.wording, context, request.max_length)
+  Message {
+    text: fitted.rendered.text,
+    language,
+    fallbacks: fallbacks_used(request.language, choice, fitted),
+  }
+}
 
-  var fallbacks = List<Fallback>()
-  if language != request.language {
-    fallbacks.push(
-      if language.is_related(request.language) { :related_language } else { :other_language }
-    )
+fn fallbacks_used(wanted: Tag, choice: Choice, fitted: Fitted) -> List<Fallback> {
+  claim (result.has(:related_language) or result.has(:other_language))
+    == (choice.source.language != wanted)
+  claim result.has(:shared_wording) == choice.source.is_shared
+  claim result.has(:shorter_version) == (fitted.index > 0)
+
+  language = choice.source.language
+  var used = List<Fallback>()
+  if language != wanted {
+    used.push(if language.is_related(wanted) { :related_language } else { :other_language })
   }
 
-  if choice.source.is_shared { fallbacks.push(:shared_wording) }
-  if rendered.has_shared_term { fallbacks.push(:shared_term) }
-  if choice.has_passed_over or drafts[..index].has(none) { fallbacks.push(:missing_term) }
-  if index > 0 { fallbacks.push(:shorter_version) }
-  Message { text: rendered.text, language, fallbacks }
+  if choice.source.is_shared { used.push(:shared_wording) }
+  if fitted.rendered.has_shared_term { used.push(:shared_term) }
+  if choice.has_passed_over or fitted.has_passed_over { used.push(:missing_term) }
+  if fitted.index > 0 { used.push(:shorter_version) }
+  used
 }
 
 // Returns the first wording on the reader's route whose full version the brand has the terms for.
 fn choose(common: Book, brand: Brand, wanted: Tag, key: Str) -> Choice fails Refusal {
   from common, brand
+
+  claim if succeeds {
+    book = if result.source.is_shared { common } else { brand.book }
+    book.get(result.source.language) is some(section)
+      and identical(section.messages.get(key), some(result.wording))
+  }
 
   var has_passed_over = false
   for offered in brand.offer.route(wanted) {
@@ -72,23 +111,53 @@ fn choose(common: Book, brand: Brand, wanted: Tag, key: Str) -> Choice fails Ref
   fail if has_passed_over { :missing_term } else { :no_wording }
 }
 
+// Every version is filled in, so that a caller hears of a bad value whatever space it has.
+fn fit(wording: Wording, context: Context, max_length: Size) -> Fitted fails Refusal {
+  claim if succeeds {
+    result.index < wording.versions.size
+      and result.rendered == render(wording.versions[result.index].template, context)
+      and unicode.grapheme_count(result.rendered.text) <= max_length
+  }
+
+  // A message is only shortened, or refused as too long, if nothing before that would do.
+  claim if succeeds {
+    every index in 0..result.index {
+      not would_do(draft(wording.versions[index], context), max_length)
+    }
+  }
+
+  claim if fails :too_long(_) {
+    every version in wording.versions { not would_do(draft(version, context), max_length) }
+  }
+
+  drafts = wording.versions.map(version => draft(version, context))
+  for index, each in drafts {
+    if each is some(rendered) and length(rendered.text) <= max_length {
+      return Fitted { index, rendered, has_passed_over: drafts[..index].has(none) }
+    }
+  }
+
+  fail :too_long(shortest(drafts))
+}
+
+spec fn would_do(filled: Rendered?, max_length: Int) -> Bool {
+  filled is some(rendered) and unicode.grapheme_count(rendered.text) <= max_length
+}
+
 // Returns none if the brand lacks one of the version's terms.
 fn draft(version: Version, context: Context) -> Rendered? fails Refusal {
+  claim if succeeds {
+    (result is none) == (version.missing_term(context.sources) is not none)
+  }
+
+  claim if succeeds and result is some(rendered) { rendered == render(version.template, context) }
+
   if version.missing_term(context.sources) is not none { return none }
   render(version.template, context) catch problem { fail :bad_value(problem) }
 }
 
 // An accented letter or an emoji counts once, however many code points it has.
 fn length(text: Str) -> Int { unicode.grapheme_count(text) }
-
-// Returns its position too.
-fn first_that_fits(drafts: [Rendered?], max_length: Size) -> (Int, Rendered)? {
-  for index, each in drafts {
-    if each is some(rendered) and length(rendered.text) <= max_length { return (index, rendered) }
-  }
-
-  none
-}
 
 fn shortest(drafts: [Rendered?]) -> Int {
   drafts.filter_map(each => length((try each).text)).min()

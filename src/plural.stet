@@ -63,6 +63,11 @@ pub table Rule.forms(self) -> List<Form> {
 
 // A number's sign makes no difference. Some languages treat 1.0 as 1, and some don't.
 pub fn Rule.form(self, number: Number) -> Form {
+  // No count asks for a form that the translator wasn't made to write.
+  claim @forms().has(result)
+
+  claim if self is :polish { result == polish_by_cldr(number.whole, number.places) }
+
   Number { whole, fraction, places, .. } = number
   has_point = places > 0
   is_integer = fraction == 0
@@ -101,6 +106,13 @@ pub fn Rule.form(self, number: Number) -> Form {
     :irish => if is_integer { irish_form(whole) } else { :other }
     :welsh => if is_integer { welsh_form(whole) } else { :other }
   }
+}
+
+// CLDR's own words for Polish, where i is the whole part and v is the number of decimal places.
+spec fn polish_by_cldr(i: Int, v: Int) -> Form {
+  if v != 0 { return :other }
+  if i == 1 { return :one }
+  if 2 <= i % 10 <= 4 and not (12 <= i % 100 <= 14) { :few } else { :many }
 }
 
 fn one_if(is_singular: Bool) -> Form {

@@ -17,12 +17,16 @@ pub data Context { language: Tag, sources: [Source], values: read Values }
 pub data Rendered { text: Text = "", has_shared_term: Bool = false }
 
 pub fn render(template: Template, context: Context) -> Rendered fails BadValue {
+  claim before plural_arm(_, language, _) { language == context.language }
+
   var rendered = Rendered {}
   rendered.add(template, context)
   rendered
 }
 
 fn Rendered.add(edit self, template: Template, context: Context) fails BadValue {
+  claim before plural_arm(_, language, _) { language == context.language }
+
   for part in template {
     match part {
       :words(words) => @text.add(words)
@@ -51,6 +55,13 @@ fn Rendered.look_up(edit self, subject: Subject, context: Context) -> Str fails 
 
 fn plural_arm(choice: Plural, language: Tag, count: Number) -> read Template {
   from choice
+
+  // Unless the count has an arm of its own, it's the arm that this language's rule names.
+  claim if count.to_int() is some(integer) and choice.exact.has(integer) {
+    identical(result, choice.exact[integer])
+  } else {
+    Rule.of(language) is some(rule) and identical(result, choice.forms[rule.form(count)])
+  }
 
   if count.to_int() is some(integer) and choice.exact.get(integer) is some(arm) { return arm }
   rule = Rule.of(language) else panic("a plural only parses in a language that has a rule")
