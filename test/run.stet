@@ -1,0 +1,96 @@
+// Runs the built server on real sockets, with forty brands, many callers and the largest datagrams.
+//
+// It starts in an empty folder, with the program's path in PROGRAM and a free port in PORT.
+import exec
+import io
+import json
+import net
+import settings
+import tasks
+
+const brand_count = 40
+const key_count = 1_000
+const largest_datagram = 65_507
+
+const shared_file = `
+  {"wording": {"pl": {
+    "numbers": {"decimal": ",", "group": " "},
+    "messages": {"echo": ["{text}{text}", "{text}"]}
+  }}}
+  `
+
+// Every brand has the same keys and the same term, with wording that names it.
+fn brand_file(brand: Int) -> Text {
+  files = `{n, plural, one {# plik} few {# pliki} many {# plików} other {# pliku}}`
+  messages = List.filled_by(key_count, key => {
+    json.quote("key{key}") + ":" + json.quote("{brand}/{key}: {files} w " + `{@product.locative}`)
+  })
+
+  `{"languages": ["pl"], "wording": {"pl": {"terms": {"product": {"locative": "Marce `
+    + "{brand}"
+    + `"}}, "messages": {`
+    + messages.join(",")
+    + `}}}}`
+}
+
+fn request(brand: Int, key: Str, name: Str, value: Str, max_length: Int) -> Text {
+  json.object()
+    .text("brand", "brand{brand}")
+    .text("language", "pl")
+    .text("key", key)
+    .object("values", json.object().text(name, value))
+    .put("max_length", max_length)
+    .finish()
+}
+
+fn connect(port: net.Port) -> net.Socket {
+  :ok(socket) = Udp.connect("127.0.0.1", port) else panic("couldn't open a socket")
+  socket
+}
+
+fn expect_member(socket: net.Socket, datagram: Str, name: Str, expected: Str) {
+  if Udp.write(socket, datagram) is not :sent { panic("couldn't send a request") }
+  var reply = List<u8>()
+  received = tasks.limit_waits(20s, () => Udp.receive(socket, edit reply, largest_datagram))
+  if received is not :ok(_, _) { panic("no reply came") }
+  if json.parse(reply).at(name).as_text() != expected {
+    Log.line("{datagram.first_bytes(200)} got {reply.utf8_lossy().first_bytes(200)}")
+    panic("a reply was wrong")
+  }
+}
+
+fn ask_for_every_key(port: net.Port, brand: Int) {
+  socket = connect(port)
+  for key in 0..key_count {
+    datagram = request(brand, "key{key}", "n", "22", 100)
+    expect_member(socket, datagram, "text", "{brand}/{key}: 22 pliki w Marce {brand}")
+  }
+}
+
+fn send_largest(port: net.Port) {
+  socket = connect(port)
+  text = "x".repeat(largest_datagram - request(0, "echo", "text", "", 100_000).size)
+  expect_member(socket, request(0, "echo", "text", text[100..], 100_000), "text", text[100..])
+  expect_member(socket, request(0, "echo", "text", text, 200_000), "reason", "reply_too_large")
+  expect_member(socket, request(0, "echo", "text", text, 1), "reason", "too_long")
+
+  nested = `{"values":` + "[".repeat(32_000) + "]".repeat(32_000) + `}`
+  expect_member(socket, nested, "reason", "bad_request")
+}
+
+fn main() {
+  io.make_folders("words/brands")
+  io.save("words/shared.json", shared_file)
+  for brand in 0..brand_count { io.save("words/brands/brand{brand}.json", brand_file(brand)) }
+
+  program = Env.get("PROGRAM") else panic("PROGRAM isn't set")
+  port = settings.port("PORT") else panic("PORT isn't set")
+  command = exec.any_program(program, ["--catalog", "words", "--listen", "127.0.0.1:{port}"])
+  :started(server) = exec.start(command, exec.Start { output: :pipe, error: :inherit })
+    else panic("the server didn't start")
+  if Exec.stream(server, :output)?.next() is none { panic("the server didn't start") }
+
+  _ = tasks.map_index(brand_count, brand => ask_for_every_key(port, brand))
+  send_largest(port)
+  if exec.stop(server, :term, 10s) is not :exited(0) { panic("the server didn't stop cleanly") }
+}
