@@ -15,7 +15,13 @@ import ./plural { Form, Rule }
 
 pub type Template = List<Part>
 
-pub type Part = words(Text) | insert(Subject) | number(name: Text) | select(Select) | plural(Plural)
+// Choices are large and rare, so they're kept behind a pointer, and a plain part stays small.
+pub type Part =
+  | words(Text)
+  | insert(Subject)
+  | number(name: Text)
+  | select(Frozen<Select>)
+  | plural(Frozen<Plural>)
 
 pub type Subject = value(name: Text) | term(TermForm)
 
@@ -109,12 +115,14 @@ fn parse_placeholder(edit input: scan.Scanner, scope: Scope) -> Part {
   subject = parse_subject(edit input)
   if not input.eat_token(",") { return :insert(subject) }
   kind = parse_name(edit input)
-  if kind == "select" { return :select(parse_select(edit input, scope, subject)) }
+  if kind == "select" {
+    return :select(Frozen.of(parse_select(edit input, scope, subject)))
+  }
 
   :value(name) = subject else fail input.error("expected select, since a term isn't a number")
   match kind {
     "number" => :number(name)
-    "plural" => :plural(parse_plural(edit input, scope.language, name))
+    "plural" => :plural(Frozen.of(parse_plural(edit input, scope.language, name)))
     else => fail input.error("expected number, select or plural")
   }
 }
