@@ -13,3 +13,16 @@
 4. A brand's term appears in the grammatical form that the sentence asks for, in that sentence's language. No other form stands in for it.
 5. The reply names every fallback that was used, and none that wasn't.
 6. A message is finished: no placeholder is left in it, and a caller's value is never read as wording.
+
+## Other rules
+- A language tag may be in any case, with `_` for `-`, and of up to 100 bytes. Brand names, keys and the names of values are compared exactly.
+- A tag's script is never dropped, so `zh-Hant` doesn't reach `zh` unless the brand's `fallbacks` say so.
+- A fallback's own `fallbacks` aren't followed, and a fallback has to be one of the brand's languages.
+- A language that the brand doesn't offer is never used, even if there's shared wording in it. Wording in a brand's file that none of its languages could reach is a mistake.
+- Any mistake in any file, including an empty message or an unknown member, stops the server from starting. A missing term isn't a mistake. Files in brands/ that don't end in `.json` are ignored.
+- All of a term's forms come from one place. A gap in the brand's term isn't filled from the shared one.
+- A version needs the terms in all of its arms, whatever the values. If the full version lacks one, the whole wording is passed over.
+- Every version that has its terms is filled in, so a value that only a shorter version uses is needed even when the full one fits. Extra values are ignored.
+- A number is plain decimal digits, as a JSON number or a string, with no exponent. Each side of its point is under 10^18, and it has at most 18 places. It's never rounded, so `1.0` gives "1.0 files", though it matches `=1`.
+- Numbers are written in ASCII digits, grouped in threes. There are no ordinals or dates, so a caller sends those as text.
+- A request with an unknown member is refused. One that repeats a name isn't taken for JSON, and gets no reply.

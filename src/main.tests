@@ -67,7 +67,7 @@ test "only a JSON file in brands/ is a brand" {
 
 test "a datagram that isn't a request gets no reply, and the server carries on" {
   with_server(() => {
-    expect send("a", each("hello", "[]", `{"brand":`, acme_hello)) == ""
+    expect send("a", each("hello", "[]", `{"brand":`, `{"id":1,"id":2}`, acme_hello)) == ""
     expect send("a", request("acme", "hello")) == acme_hello
   })
 }

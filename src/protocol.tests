@@ -76,3 +76,30 @@ test "a reply is never answered" (members: json.Sample) {
 test "no datagram makes the server panic" (datagram: List<u8>) {
   _ = answer(small_catalog(), datagram)
 }
+
+const example_shared: [u8] = embed "../example/shared.json"
+const example_brands = embed "../example/brands/"
+
+fn ask_example(request: Str) -> Text? {
+  var example = Catalog.new(loading.parse_shared(example_shared))
+  for (file, source) in example_brands {
+    name = file.trim_suffix(".json")
+    example.add_brand(name, loading.parse_brand(name, source, example.common))
+  }
+
+  answer(example, request)
+}
+
+test "the examples in the README" {
+  expect ask_example(
+    `{"id":1,"brand":"nimbus","language":"pl","key":"files.moved","values":{"count":2},"max_length":40}`
+  )
+    == `{"id":1,"status":"ok","text":"Przeniesiono 2 pliki do Niszczarki","language":"pl","fallbacks":["shared_wording"]}`
+  expect ask_example(
+    `{"brand":"oak","language":"pl-PL","key":"files.moved","values":{"count":5},"max_length":25}`
+  )
+    == `{"status":"ok","text":"Przeniesiono 5 plików","language":"pl","fallbacks":["related_language","shared_wording","shorter_version"]}`
+  expect ask_example(
+    `{"brand":"oak","language":"pl","key":"trial.left","values":{"days":22},"max_length":5}`
+  ) == `{"status":"refused","reason":"too_long","shortest":12}`
+}
