@@ -40,7 +40,16 @@ fn next_datagram(socket: net.Socket) -> tasks.Next<Datagram> {
 // A sender's address can be forged, and a reply can be larger than its request. A server that
 // answered everyone would give its wording away, and could be used to flood a stranger.
 fn is_allowed(sender: addr.Addr, networks: [addr.Net]) -> Bool {
-  sender.unmapped().scope() is :loopback or networks.any(network => network.contains(sender))
+  is_this_machine(sender) or networks.any(network => network.contains(sender))
+}
+
+// `scope()` won't do here. It also calls a 6to4 or NAT64 address loopback if 127.0.0.1 is inside
+// it, and a datagram from one of those comes over the network.
+fn is_this_machine(sender: addr.Addr) -> Bool {
+  match sender.unmapped() {
+    :v4(bits) => bits >> 24 == 127
+    :v6(high, low) => high == 0 and low == 1
+  }
 }
 
 fn handle_datagram(socket: net.Socket, catalog: Catalog, networks: [addr.Net], datagram: Datagram) {

@@ -94,6 +94,10 @@ test "only this machine and the listed networks are answered" {
   expect not allows(each("10.1.2.3", "203.0.113.9", "0.0.0.0"), each("", "10.2.0.0/16"))
 }
 
+test "an IPv6 address that only has 127.0.0.1 inside it isn't this machine" {
+  expect not allows(each("2002:7f00:1::5", "64:ff9b::7f00:1", "::127.0.0.1"), "")
+}
+
 test "a broken catalog stops the server from starting" {
   files: List<(Str, [u8])> = [
     ("words/shared.json", shared_file),
