@@ -26,6 +26,25 @@ data Options is cli.Cli {
   check: Bool,            // only check the catalog, and list the terms that brands lack
 }
 
+// Nothing is sent to anyone but this machine and the networks that were given to --allow.
+claim before Udp.reply(_, to, _) {
+  any cli.read<Options>(_, _, _, _, _) returned options {
+    to.endpoint() is some(sender) and may_be_answered(sender.address, options.allow)
+  }
+}
+
+claim never uses network except [net.listen_udp, Udp.receive, Udp.reply]
+
+// This machine is 127.0.0.0/8, which may be mapped into IPv6, and ::1.
+spec fn may_be_answered(sender: addr.Addr, networks: [addr.Net]) -> Bool {
+  is_local = match sender {
+    :v4(bits) => 0x7f00_0000 <= bits <= 0x7fff_ffff
+    :v6(high, low) => high == 0 and (low == 1 or 0xffff_7f00_0000 <= low <= 0xffff_7fff_ffff)
+  }
+
+  is_local or any network in networks { network.contains(sender) }
+}
+
 data Datagram { sender: net.Peer, bytes: List<u8> }
 
 fn next_datagram(socket: net.Socket) -> tasks.Next<Datagram> {
@@ -40,6 +59,8 @@ fn next_datagram(socket: net.Socket) -> tasks.Next<Datagram> {
 // A sender's address can be forged, and a reply can be larger than its request. A server that
 // answered everyone would give its wording away, and could be used to flood a stranger.
 fn is_allowed(sender: addr.Addr, networks: [addr.Net]) -> Bool {
+  claim result == may_be_answered(sender, networks)
+
   is_this_machine(sender) or networks.any(network => network.contains(sender))
 }
 
@@ -59,6 +80,16 @@ fn handle_datagram(socket: net.Socket, catalog: Catalog, networks: [addr.Net], d
       and protocol.answer(catalog, datagram.bytes) is some(text)
       and bytes == text.bytes
   }
+
+  // A sender that may be answered gets its answer, once, and any other gets nothing.
+  claim Udp.reply.calls.size
+    == if datagram.sender.endpoint() is some(sender)
+        and may_be_answered(sender.address, networks)
+        and protocol.answer(catalog, datagram.bytes) is not none {
+          1
+        } else {
+          0
+        }
 
   sender = datagram.sender.endpoint() else return
   if not is_allowed(sender.address, networks) { return }

@@ -1,6 +1,8 @@
 // These tests run the real main on a simulated network and clock.
 import tasks
-import server/scenarios { checkpoint, run_command, send_sigterm, udp_connect_to, write_bytes }
+import server/scenarios {
+  TestHost, checkpoint, host, run_command, send_sigterm, udp_connect_to, write_bytes,
+}
 
 with scenarios
 
@@ -16,10 +18,12 @@ const acme_file =
 
 const birch_file = `{"languages": ["en"]}`
 
-fn with_server(scenario: fn()) {
+fn with_server(scenario: fn(), listen: Str = "127.0.0.1:8090", allow: [Str] = []) {
+  var settings: List<Str> = ["--listen", listen, "--catalog", "words"]
+  for network in allow { settings.extend(["--allow", network]) }
   scenarios.run(
     main,
-    settings: ["--listen", "127.0.0.1:8090", "--catalog", "words"],
+    settings: settings,
     files: [
       ("words/shared.json", shared_file),
       ("words/brands/acme.json", acme_file),
@@ -92,6 +96,33 @@ test "only this machine and the listed networks are answered" {
   expect allows(each("127.0.0.1", "::1", "::ffff:127.0.0.1"), "")
   expect allows(each("10.1.2.3", "::ffff:10.1.2.3", "fd00::5"), "10.1.0.0/16,fd00::/8")
   expect not allows(each("10.1.2.3", "203.0.113.9", "0.0.0.0"), each("", "10.2.0.0/16"))
+}
+
+// Returns the reply to a request from another machine, which is empty if none came.
+fn ask_from(machine: TestHost) -> Text {
+  machine.run_function(() => {
+    :ok(socket) = Udp.connect("server", 8090) else panic("couldn't open a socket")
+    expect Udp.write(socket, request("acme", "hello")) is :sent
+    var reply = List<u8>()
+    _ = tasks.limit_waits(1s, () => Udp.receive(socket, edit reply, max_request_size))
+    reply.utf8_lossy()
+  })
+}
+
+test "another machine only gets a reply if its network is listed" {
+  with_server(listen: "0.0.0.0:8090", allow: ["192.0.2.0/24", "10.0.0.2/32"], scenario: () => {
+    (listed, stranger) = (host("listed"), host("stranger"))
+    expect (listed.address(), stranger.address()) == ("10.0.0.2", "10.0.0.3")
+    expect ask_from(stranger) == ""
+    expect ask_from(listed) == acme_hello
+  })
+}
+
+test "no other machine gets a reply by default" {
+  with_server(listen: "0.0.0.0:8090", scenario: () => {
+    expect ask_from(host("stranger")) == ""
+    expect send("a", request("acme", "hello")) == acme_hello
+  })
 }
 
 test "an IPv6 address that only has 127.0.0.1 inside it isn't this machine" {
