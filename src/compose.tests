@@ -132,6 +132,13 @@ test "a shared term stands in for one that the brand lacks, and is reported if i
   expect ask("en", "where", "1") == "Here | en | shared_wording"
 }
 
+test "a shared term is reported whether the brand's own comes before it or after" {
+  text = each(`{@folder.plain} {@product.plain}`, `{@product.plain} {@folder.plain}`)
+  own = `"terms": {"product": {"plain": "Elm"}}, "messages": {"both": "` + text + `"}`
+  elm_file = `{"languages": ["en"], "wording": {"en": {` + own + `}}}`
+  expect ask("en", "both", brand_file: elm_file).ends_with(" | en | shared_term")
+}
+
 test "a wording is passed over if a form is missing, and the next has terms in its own language" {
   expect ask("pl", "welcome", brand_file: bee_file.replace("locative", "dative"))
     == `Welcome to {Bee} | en | other_language shared_wording missing_term`

@@ -3,8 +3,8 @@
 import ./catalog { Source, find_term, number_style }
 import ./language { Tag }
 import ./numbers { Number, NumberStyle }
-import ./plural { Rule }
-import ./template { Plural, Subject, Template }
+import ./plural { Form, Rule }
+import ./template { Part, Plural, Subject, Template }
 
 pub type Values = Map<Text, Text>
 
@@ -19,6 +19,18 @@ pub data Rendered { text: Text = "", has_shared_term: Bool = false }
 pub fn render(template: Template, context: Context) -> Rendered fails BadValue {
   claim before plural_arm(_, language, _) { language == context.language }
 
+  // The text is every part of the wording, whole and in order, and nothing else.
+  claim if succeeds { result.text.bytes == whole_text(template, context) }
+
+  // A shared term is reported if any was inserted or agreed with, wherever it stands.
+  claim if succeeds {
+    result.has_shared_term == uses_shared_term(template, context)
+  }
+
+  // No placeholder is skipped, and a value is only blamed if it's needed and at fault.
+  claim if succeeds { is_finished(template, context) }
+  claim if fails problem { has_problem(template, context, problem) }
+
   var rendered = Rendered {}
   rendered.add(template, context)
   rendered
@@ -27,7 +39,23 @@ pub fn render(template: Template, context: Context) -> Rendered fails BadValue {
 fn Rendered.add(edit self, template: Template, context: Context) fails BadValue {
   claim before plural_arm(_, language, _) { language == context.language }
 
-  for part in template {
+  claim if succeeds {
+    @text.bytes == (old @text).bytes + whole_text(template, context)
+  }
+
+  claim if succeeds {
+    @has_shared_term == (old @has_shared_term or uses_shared_term(template, context))
+  }
+
+  claim if succeeds { is_finished(template, context) }
+  claim if fails problem { has_problem(template, context, problem) }
+
+  for at, part in template {
+    invariant @text.bytes == (old @text).bytes + whole_text(template[..at], context)
+    invariant @has_shared_term
+      == (old @has_shared_term or uses_shared_term(template[..at], context))
+    invariant is_finished(template[..at], context)
+
     match part {
       :words(words) => @text.add(words)
       :insert(subject) => @text.add(@look_up(subject, context))
@@ -80,4 +108,97 @@ fn Context.value(self, name: Str) -> Str fails BadValue {
 
 fn Context.number(self, name: Str) -> Number fails BadValue {
   Number.parse(@value(name)) else fail :not_a_number(name)
+}
+
+// The rest of this file says what a template means, for the claims. The code above doesn't use it.
+
+pub spec fn whole_text(template: [Part], context: Context) -> [u8] {
+  parts_used(template, context).flat_map(part => (own_text(part, context) else "").bytes)
+}
+
+pub spec fn uses_shared_term(template: [Part], context: Context) -> Bool {
+  parts_used(template, context).any(part => is_shared_term(part, context))
+}
+
+pub spec fn is_finished(template: [Part], context: Context) -> Bool {
+  parts_used(template, context).all(part => own_text(part, context) is not none)
+}
+
+pub spec fn has_problem(template: [Part], context: Context, problem: BadValue) -> Bool {
+  parts_used(template, context).any(part => is_at_fault(part, context, problem))
+}
+
+// The parts in the order that they're read, with each choice followed by those of the arm it takes.
+spec fn parts_used(template: [Part], context: Context) -> [Part] {
+  template.flat_map(part => {
+    in_arm = match part {
+      :select(select) => match text_of(select.subject, context) {
+        some(label) if select.arms.get(label) is some(arm) => parts_used(arm, context)
+        else => parts_used(select.other, context)
+      }
+      :plural(choice) => match (
+        exact_count(choice.name, context),
+        plural_form(choice.name, context),
+      ) {
+        (some(count), _) if choice.exact.get(count) is some(arm) => parts_used(arm, context)
+        (_, some(form)) if choice.forms.get(form) is some(arm) => parts_used(arm, context)
+        else => []
+      }
+      else => []
+    }
+
+    [part] + in_arm
+  })
+}
+
+// What a part adds, apart from its arms. It's none if the part can't be filled in.
+fn own_text(part: Part, context: Context) -> Text? {
+  match part {
+    :words(words) => words
+    :insert(subject) => text_of(subject, context)
+    :number(name) => (try number_style(context.sources)).format(try count_of(name, context))
+    :select(select) => if text_of(select.subject, context) is none { none } else { "" }
+    :plural(choice) => if count_of(choice.name, context) is none { none } else { "" }
+  }
+}
+
+spec fn is_shared_term(part: Part, context: Context) -> Bool {
+  subject_of(part) is some(:term(wanted))
+    and find_term(context.sources, wanted) is some(found)
+    and found.is_shared
+}
+
+spec fn is_at_fault(part: Part, context: Context, problem: BadValue) -> Bool {
+  match problem {
+    :missing(name) => subject_of(part) == :value(name) and not context.values.has(name)
+    :not_a_number(name) => part is :number(_) | :plural(_)
+      and subject_of(part) == :value(name)
+      and context.values.has(name)
+      and count_of(name, context) is none
+  }
+}
+
+spec fn subject_of(part: Part) -> Subject? {
+  match part {
+    :words(_) => none
+    :insert(subject) => subject
+    :number(name) => :value(name)
+    :select(select) => select.subject
+    :plural(choice) => :value(choice.name)
+  }
+}
+
+fn text_of(subject: Subject, context: Context) -> Text? {
+  match subject {
+    :value(name) => context.values.get(name)
+    :term(wanted) => (try find_term(context.sources, wanted)).text
+  }
+}
+
+fn count_of(name: Str, context: Context) -> Number? { Number.parse(try context.values.get(name)) }
+
+fn exact_count(name: Str, context: Context) -> Int? { (try count_of(name, context)).to_int() }
+
+fn plural_form(name: Str, context: Context) -> Form? {
+  (try Rule.of(context.language)).form(try count_of(name, context))
 }

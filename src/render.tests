@@ -50,3 +50,8 @@ test "# is the nearest plural's count, and plain text outside one" {
 }
 
 expect fill(`{n, number} in {n}`, [("n", "2027")]) == "2 027 in 2027"
+
+test "no run of words or value is cut off, however long" {
+  long = "żółw ".repeat(20_000)
+  expect fill(long + `{a, select, other {` + long + `{a}}}`, [("a", long)]) == long.repeat(3)
+}
