@@ -53,11 +53,24 @@ pub fn Brand.sources(self, common: Book, offered: Tag) -> List<Source> {
     identical(book.get(source.language), some(source.section))
   }
 
+  // They're all of the brand's sections for the language and its parents, and then the shared ones.
+  claim result.map(source => source.language)
+    == covered(@book, offered.lineage()) + covered(common, offered.lineage())
+  claim every index, source in result {
+    source.is_shared == (index >= covered(@book, offered.lineage()).size)
+  }
+
   sources_in(@book, offered, is_shared: false) + sources_in(common, offered, is_shared: true)
+}
+
+spec fn covered(book: Book, languages: [Tag]) -> [Tag] {
+  languages.filter(language => book.has(language))
 }
 
 fn sources_in(book: Book, offered: Tag, is_shared: Bool) -> List<Source> {
   from book
+
+  claim result.map(source => source.language) == covered(book, offered.lineage())
 
   var found = List<Source>()
   for language in offered.lineage() {
@@ -68,6 +81,12 @@ fn sources_in(book: Book, offered: Tag, is_shared: Bool) -> List<Source> {
 }
 
 pub fn number_style(sources: [Source]) -> read NumberStyle? {
+  // The marks are those of the first source that has any.
+  claim match sources.find_where(source => source.section.numbers is not none) {
+    some(first) => result == sources[first].section.numbers
+    none => result is none
+  }
+
   for source in sources {
     if source.section.numbers is some(style) { return style }
   }
@@ -92,6 +111,11 @@ pub fn find_term(sources: [Source], wanted: TermForm) -> TermText? {
     }
   }
 
+  // It's only missing if that source lacks the form, or if none has the term.
+  claim if sources.find_where(source => source.section.terms.has(wanted.term)) is some(first) {
+    (result is not none) == sources[first].section.terms[wanted.term].has(wanted.form)
+  }
+
   source = try sources.first_where(each => each.section.terms.has(wanted.term))
   TermText {
     text: try source.section.terms[wanted.term].get(wanted.form),
@@ -102,6 +126,8 @@ pub fn find_term(sources: [Source], wanted: TermForm) -> TermText? {
 // This ignores the values, so that a message's language doesn't change with its count.
 pub fn Version.missing_term(self, sources: [Source]) -> read TermForm? {
   from self
+
+  claim (result is none) == every wanted in @needs { find_term(sources, wanted) is not none }
 
   @needs.first_where(wanted => find_term(sources, wanted) is none)
 }

@@ -116,6 +116,13 @@ test "plurals and numbers follow the text that was selected, and not the reader"
   expect ask("pl", "days", "1234.5") == "1,234.5 days | en | other_language shared_wording"
 }
 
+test "a brand's own number marks come before the shared ones, even in shared wording" {
+  elm_file = `{"languages": ["en-GB"], "wording": {"`
+    + each("en", "en-GB")
+    + `": {"numbers": {"decimal": "·", "group": "'"}}}}`
+  expect ask("en-GB", "days", "1234.5", elm_file).starts_with("1'234·5 days |")
+}
+
 test "shared wording takes the brand's term in the form that it asks for, and agrees with it" {
   expect ask("pl", "welcome", brand_file: bee_file) == "Witamy w Pszczole | pl | shared_wording"
   expect ask("pl", "empty", brand_file: bee_file) == "Teczka jest pusta | pl | shared_wording"
