@@ -130,6 +130,12 @@ fn fit(wording: Wording, context: Context, max_length: Size) -> Fitted fails Ref
     every version in wording.versions { not would_do(draft(version, context), max_length) }
   }
 
+  // The space that a refusal names would do, and no less would.
+  claim if fails :too_long(space) {
+    (any version in wording.versions { would_do(draft(version, context), space) })
+      and every version in wording.versions { not would_do(draft(version, context), space - 1) }
+  }
+
   drafts = wording.versions.map(version => draft(version, context))
   for index, each in drafts {
     if each is some(rendered) and length(rendered.text) <= max_length {

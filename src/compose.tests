@@ -61,6 +61,12 @@ const bee_file = `
   }
   `
 
+// A brand in English that has its own term for the product, and this wording for `save`.
+fn elm_with(wording: Str) -> Text {
+  own = `"terms": {"product": {"plain": "Elm"}}, "messages": {"save": ` + wording + `}`
+  `{"languages": ["en"], "wording": {"en": {` + own + `}}}`
+}
+
 // Returns the text, its language and the fallbacks.
 fn ask(
   language: Str,
@@ -141,9 +147,7 @@ test "a shared term stands in for one that the brand lacks, and is reported if i
 
 test "a shared term is reported whether the brand's own comes before it or after" {
   text = each(`{@folder.plain} {@product.plain}`, `{@product.plain} {@folder.plain}`)
-  own = `"terms": {"product": {"plain": "Elm"}}, "messages": {"both": "` + text + `"}`
-  elm_file = `{"languages": ["en"], "wording": {"en": {` + own + `}}}`
-  expect ask("en", "both", brand_file: elm_file).ends_with(" | en | shared_term")
+  expect ask("en", "save", brand_file: elm_with(`"` + text + `"`)).ends_with(" | en | shared_term")
 }
 
 test "a wording is passed over if a form is missing, and the next has terms in its own language" {
@@ -162,6 +166,20 @@ test "the first version that fits is used, to the last character" {
   expect ask("en-GB", "open", "", bee_file, 2)
     == "Go | en | related_language shared_wording shorter_version"
   expect ask("en", "open", max_length: 1) fails Refusal.too_long(2)
+}
+
+test "the space that a refusal names is the least that would do, once the values are in" {
+  expect ask("en", "save", "", elm_with(`["Save {n}", "{n}!", "Keep"]`), 0) fails Refusal.too_long(
+    1
+  )
+  expect ask(
+    "en",
+    "save",
+    "12345",
+    elm_with(`["Save {n}", "{n}!", "Keep"]`),
+    3,
+  ) fails Refusal.too_long(4)
+  expect ask("en", "save", "12345", elm_with(`["Save", "{n}"]`), 3) fails Refusal.too_long(4)
 }
 
 test "a shorter version that lacks a term is passed over" {
