@@ -10,10 +10,12 @@ pub type Tag { pub readonly text: Text }
 pub fn Tag.parse(text: Str) -> Tag? {
   if text.size > max_tag_size { return none }
   plain = text.lower_ascii().replace("_", "-")
+  given = plain.split('-').list()
+  script_at = find_script(given)
   var subtags = List<Text>()
-  for index, subtag in plain.split('-').list() {
+  for index, subtag in given {
     if not is_subtag(index, subtag) { return none }
-    subtags.push(in_usual_case(index, subtag))
+    subtags.push(in_usual_case(index, subtag, script_at))
   }
 
   Tag { text: subtags.join("-") }
@@ -31,10 +33,23 @@ fn is_subtag(index: Int, subtag: Str) -> Bool {
   1 <= subtag.size <= 8 and subtag.bytes.all(b => b.is_letter() or b.is_digit())
 }
 
-fn is_script(subtag: Str) -> Bool { subtag.size == 4 and subtag.bytes.all(b => b.is_letter()) }
+fn is_letters(subtag: Str, size: Int) -> Bool {
+  subtag.size == size and subtag.bytes.all(b => b.is_letter())
+}
 
-fn in_usual_case(index: Int, subtag: Str) -> Text {
-  if index == 1 and is_script(subtag) { return subtag[..1].upper_ascii() + subtag[1..] }
+// A script is four letters that follow the language, which may have subtags of three letters of its
+// own, as in zh-yue-Hant.
+fn find_script(subtags: [Str]) -> Size? {
+  for index in 1..subtags.size {
+    if is_letters(subtags[index], 4) { return index }
+    if not is_letters(subtags[index], 3) { break }
+  }
+
+  none
+}
+
+fn in_usual_case(index: Int, subtag: Str, script_at: Size?) -> Text {
+  if index == script_at { return subtag[..1].upper_ascii() + subtag[1..] }
   if index > 0 and subtag.size == 2 { subtag.upper_ascii() } else { subtag }
 }
 
@@ -43,10 +58,9 @@ pub fn Tag.base(self) -> Str { @text.cut('-').0 }
 
 // The language and its script, if the tag names one.
 fn Tag.root(self) -> Str {
-  match @text.split('-').list() {
-    [language, script, ..] if is_script(script) => @text[..language.size + 1 + script.size]
-    else => @base()
-  }
+  subtags = @text.split('-').list()
+  script_at = find_script(subtags) else return @base()
+  @text[..subtags[..=script_at].sum(subtag => subtag.size + 1) - 1]
 }
 
 // Whether the tags are varieties of one written language, as pt, pt-BR and pt-PT are.

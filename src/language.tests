@@ -4,6 +4,7 @@ fn texts(tags: [Tag]) -> Text { tags.map(each => each.text).join(" ") }
 
 expect tag("PT_br").text == "pt-BR"
 expect tag("SR-latn-rs").text == "sr-Latn-RS"
+expect tag("zh-YUE-hant-hk").text == "zh-yue-Hant-HK"
 expect tag("es-419").text == "es-419"
 
 test "a malformed tag is refused" {
@@ -21,6 +22,39 @@ test "a tag that's accepted reads back as itself, and its parents are related to
 expect texts(tag("pl").lineage()) == "pl"
 expect texts(tag("de-CH-1996").lineage()) == "de-CH-1996 de-CH de"
 expect texts(tag("zh-Hant-TW").lineage()) == "zh-Hant-TW zh-Hant"
+
+// Returns tags of every shape, each with its language and its script.
+fn sample_tags() -> List<(Tag, Text, Text)> {
+  var samples = List<(Tag, Text, Text)>()
+  for language in ["sr", "srn", "zh"] {
+    for script in ["", "-Latn", "-Hant", "-yue-Hant"] {
+      for rest in ["", "-RS", "-419", "-1996", "-RS-1996", "-RS-x-Latn"] {
+        samples.push((tag("{language}{script}{rest}"), language, script))
+      }
+    }
+  }
+
+  samples
+}
+
+test "tags are related just if they have the same language and the same script" {
+  for (a, a_language, a_script) in sample_tags() {
+    for (b, b_language, b_script) in sample_tags() {
+      is_same = a_language == b_language and a_script == b_script
+      expect (a.text, b.text, a.is_related(b)) == (a.text, b.text, is_same)
+    }
+  }
+}
+
+test "a tag's parents lose a subtag at a time, down to its language and its script" {
+  for (sample, language, script) in sample_tags() {
+    lineage = sample.lineage()
+    expect lineage.first() == sample and lineage.last()?.text == language + script
+    for index in 1..lineage.size {
+      expect lineage[index].text == lineage[index - 1].text.cut_last('-').0
+    }
+  }
+}
 
 fn route(wanted: Str) -> Text {
   offer = Offer {
