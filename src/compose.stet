@@ -2,7 +2,7 @@
 // wording and one brand's.
 import json { Json }
 import unicode
-import ./catalog { Book, Brand, Source, Version, Wording }
+import ./catalog { Book, Brand, Source, Version, Wording, find_term }
 import ./language { Tag }
 import ./render { BadValue, Context, Rendered, Values, render }
 
@@ -95,10 +95,41 @@ fn choose(common: Book, brand: Brand, wanted: Tag, key: Str) -> Choice fails Ref
       and identical(section.messages.get(key), some(result.wording))
   }
 
+  // Nothing on the route before it could be used, and it says whether any of that had the key.
+  spec route = brand.offer.route(wanted)
+  claim if succeeds {
+    any stop in 0..route.size {
+      identical(result.sources, brand.sources(common, route[stop]))
+        and not any_serves(common, brand, route[..stop], key)
+        and any at in 0..result.sources.size {
+          identical(result.source, result.sources[at])
+            and serves(result.source, result.sources, key)
+            and (every earlier in result.sources[..at] { not serves(earlier, result.sources, key) })
+            and result.has_passed_over
+              == (any_has_key(common, brand, route[..stop], key)
+                or has_key(result.sources[..at], key))
+        }
+    }
+  }
+
+  // It only refuses if nothing on the route could be used, and it gives the true reason.
+  claim if fails refusal {
+    not any_serves(common, brand, route, key)
+      and refusal
+        == if any_has_key(common, brand, route, key) { :missing_term } else { :no_wording }
+  }
+
   var has_passed_over = false
-  for offered in brand.offer.route(wanted) {
+  for stop, offered in brand.offer.route(wanted) {
+    invariant not any_serves(common, brand, route[..stop], key)
+    invariant has_passed_over == any_has_key(common, brand, route[..stop], key)
+
     sources = brand.sources(common, offered)
-    for source in sources {
+    for at, source in sources {
+      invariant every earlier in sources[..at] { not serves(earlier, sources, key) }
+      invariant has_passed_over
+        == (any_has_key(common, brand, route[..stop], key) or has_key(sources[..at], key))
+
       wording = source.section.messages.get(key) else continue
       if wording.versions[0].missing_term(sources) is none {
         return Choice { wording, source, sources, has_passed_over }
@@ -109,6 +140,29 @@ fn choose(common: Book, brand: Brand, wanted: Tag, key: Str) -> Choice fails Ref
   }
 
   fail if has_passed_over { :missing_term } else { :no_wording }
+}
+
+spec fn serves(source: Source, sources: [Source], key: Str) -> Bool {
+  source.section.messages.get(key) is some(wording) and has_terms(wording.versions[0], sources)
+}
+
+spec fn has_terms(version: Version, sources: [Source]) -> Bool {
+  every wanted in version.needs { find_term(sources, wanted) is not none }
+}
+
+spec fn has_key(sources: [Source], key: Str) -> Bool {
+  any source in sources { source.section.messages.has(key) }
+}
+
+spec fn any_serves(common: Book, brand: Brand, stops: [Tag], key: Str) -> Bool {
+  any offered in stops {
+    sources = brand.sources(common, offered)
+    any source in sources { serves(source, sources, key) }
+  }
+}
+
+spec fn any_has_key(common: Book, brand: Brand, stops: [Tag], key: Str) -> Bool {
+  any offered in stops { has_key(brand.sources(common, offered), key) }
 }
 
 // Every version is filled in, so that a caller hears of a bad value whatever space it has.

@@ -69,6 +69,8 @@ pub fn Tag.is_related(self, other: Tag) -> Bool { @root() == other.root() }
 // The tag and its parents, nearest first, as in pt-BR and then pt. A script is never dropped, since
 // someone who reads zh-Hant may not read whatever is filed under zh.
 pub fn Tag.lineage(self) -> List<Tag> {
+  claim result.first() == self
+
   var tags: List<Tag> = [self], text = @text[..]
   while text.size > @root().size {
     text = text.cut_last('-').0
@@ -80,17 +82,30 @@ pub fn Tag.lineage(self) -> List<Tag> {
 
 // The languages that a brand offers. The first is its default. `fallbacks` says what to try for a
 // reader's language, which needn't be one of those.
-pub data Offer { languages: List<Tag>, fallbacks: Map<Tag, List<Tag>> } where languages.size > 0
+pub data Offer { languages: List<Tag>, fallbacks: Map<Tag, List<Tag>> }
+  where languages.size > 0 and fallbacks.all((_, targets) => targets.all(tag => languages.has(tag)))
 
 // The brand's languages that may serve this reader, best first.
 pub fn Offer.route(self, wanted: Tag) -> List<Tag> {
+  // It has only the brand's languages, begins with the reader's if that's one, and has the default.
+  claim every stop in result { @languages.has(stop) }
+  claim if @languages.has(wanted) { result.first() == wanted }
+  claim result.has(@languages[0])
+
   lineage = wanted.lineage()
   own = lineage.filter(tag => @languages.has(tag))
+  prove if @languages.has(wanted) { own.first() == wanted }
   configured = lineage.flat_map(tag => copy @fallbacks.get(tag) else [])
   related = @languages.filter(tag => tag.is_related(wanted))
 
   var route = List<Tag>()
-  for tag in own + configured + related + [@languages[0]] { route.push_unique(tag) }
+  stops = own + configured + related + [@languages[0]]
+  for at, tag in stops {
+    invariant route.first() == stops[..at].first()
+
+    route.push_unique(tag)
+  }
+
   route
 }
 
