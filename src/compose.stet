@@ -4,7 +4,7 @@ import json { Json }
 import unicode
 import ./catalog { Book, Brand, Source, Version, Wording, find_term }
 import ./language { Tag }
-import ./render { BadValue, Context, Rendered, Values, render }
+import ./render { BadValue, Context, Rendered, Values, render, uses_shared_term, whole_text }
 
 pub data Request { brand: Text, language: Tag, key: Text, values: Values, max_length: Size }
 
@@ -55,6 +55,29 @@ pub fn compose(common: Book, brand: Brand, request: Request) -> Message fails Re
       == (result.fallbacks.has(:related_language) or result.fallbacks.has(:other_language))
   }
 
+  // It's called related just if the language and the script are the reader's.
+  claim if succeeds {
+    result.fallbacks.has(:other_language) == not result.language.is_related(request.language)
+      and not (result.fallbacks.has(:other_language) and result.fallbacks.has(:related_language))
+  }
+
+  // It's the wording that `choose` found. Its text is whole, and shared and missing terms are
+  // reported exactly.
+  claim if succeeds {
+    choice = choose(common, brand, request.language, request.key)
+    context = Context { language: result.language, sources: choice.sources, values: request.values }
+    index = fit(choice.wording, context, request.max_length).index
+    used = choice.wording.versions[index].template
+    result.language == choice.source.language
+      and result.fallbacks.has(:shared_wording) == choice.source.is_shared
+      and result.text.bytes == whole_text(used, context)
+      and result.fallbacks.has(:shared_term) == uses_shared_term(used, context)
+      and result.fallbacks.has(:missing_term)
+        == (choice.has_passed_over or any version in choice.wording.versions[..index] {
+          not has_terms(version, choice.sources)
+        })
+  }
+
   choice = choose(common, brand, request.language, request.key)
   language = choice.source.language
   context = Context { language, sources: choice.sources, values: request.values }
@@ -69,7 +92,11 @@ pub fn compose(common: Book, brand: Brand, request: Request) -> Message fails Re
 fn fallbacks_used(wanted: Tag, choice: Choice, fitted: Fitted) -> List<Fallback> {
   claim (result.has(:related_language) or result.has(:other_language))
     == (choice.source.language != wanted)
+  claim result.has(:other_language) == not choice.source.language.is_related(wanted)
+  claim not (result.has(:related_language) and result.has(:other_language))
   claim result.has(:shared_wording) == choice.source.is_shared
+  claim result.has(:shared_term) == fitted.rendered.has_shared_term
+  claim result.has(:missing_term) == (choice.has_passed_over or fitted.has_passed_over)
   claim result.has(:shorter_version) == (fitted.index > 0)
 
   language = choice.source.language
@@ -171,6 +198,11 @@ fn fit(wording: Wording, context: Context, max_length: Size) -> Fitted fails Ref
     result.index < wording.versions.size
       and result.rendered == render(wording.versions[result.index].template, context)
       and unicode.grapheme_count(result.rendered.text) <= max_length
+  }
+
+  claim if succeeds {
+    result.has_passed_over
+      == any version in wording.versions[..result.index] { not has_terms(version, context.sources) }
   }
 
   // A message is only shortened, or refused as too long, if nothing before that would do.

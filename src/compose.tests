@@ -104,6 +104,13 @@ test "a missing translation takes the brand's fallback, and then its default" {
   expect ask("pl", "help") == "Help | en | other_language shared_wording"
 }
 
+test "the reader's language in another script is another language, and not a related one" {
+  serbian = `{"numbers": {"decimal": ",", "group": "."}, "messages": {"hello": "Здраво"}}`
+  elm_file = `{"languages": ["sr"], "wording": {"sr": ` + serbian + `}}`
+  expect ask("sr-Latn", "hello", brand_file: elm_file) == "Здраво | sr | other_language"
+  expect ask("sr-RS", "hello", brand_file: elm_file) == "Здраво | sr | related_language"
+}
+
 test "a language that the brand doesn't offer isn't used" {
   expect ask("de", "hello") == "Howdy | en | other_language"
 }
