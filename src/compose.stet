@@ -4,7 +4,10 @@ import json { Json }
 import unicode
 import ./catalog { Book, Brand, Source, Version, Wording, find_term }
 import ./language { Tag }
-import ./render { BadValue, Context, Rendered, Values, render, uses_shared_term, whole_text }
+import ./render {
+  BadValue, Context, Rendered, Values, has_problem, is_finished, render, uses_shared_term,
+  whole_text,
+}
 
 pub data Request { brand: Text, language: Tag, key: Text, values: Values, max_length: Size }
 
@@ -76,6 +79,21 @@ pub fn compose(common: Book, brand: Brand, request: Request) -> Message fails Re
         == (choice.has_passed_over or any version in choice.wording.versions[..index] {
           not has_terms(version, choice.sources)
         })
+  }
+
+  // It refuses nothing of its own accord, so the claims of `choose` and `fit` give every reason.
+  claim if fails refusal {
+    if choose(common, brand, request.language, request.key) returns choice {
+      context = Context {
+        language: choice.source.language,
+        sources: choice.sources,
+        values: request.values,
+      }
+
+      fit(choice.wording, context, request.max_length) fails refusal
+    } else {
+      choose(common, brand, request.language, request.key) fails refusal
+    }
   }
 
   choice = choose(common, brand, request.language, request.key)
@@ -220,6 +238,20 @@ fn fit(wording: Wording, context: Context, max_length: Size) -> Fitted fails Ref
   claim if fails :too_long(space) {
     (any version in wording.versions { would_do(draft(version, context), space) })
       and every version in wording.versions { not would_do(draft(version, context), space - 1) }
+  }
+
+  // The only other refusal is for a value that a usable version needs, and that's never overlooked.
+  claim if fails refusal { refusal is :too_long(_) | :bad_value(_) }
+  claim if fails :bad_value(problem) {
+    any version in wording.versions {
+      has_terms(version, context.sources) and has_problem(version.template, context, problem)
+    }
+  }
+
+  claim if succeeds or fails :too_long(_) {
+    every version in wording.versions {
+      if has_terms(version, context.sources) { is_finished(version.template, context) }
+    }
   }
 
   drafts = wording.versions.map(version => draft(version, context))

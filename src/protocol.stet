@@ -15,6 +15,19 @@ type Incoming = request(id: json.RawJson?, Request) | invalid(id: json.RawJson?,
 
 // Returns none if the datagram gets no reply.
 pub fn answer(catalog: Catalog, datagram: [u8]) -> Text? {
+  // A request's reply is what was composed for it from the brand that it names, unless that's too
+  // large.
+  claim if read_datagram(datagram) is some(:request(id, request)) {
+    whole = match catalog.brand(request.brand) {
+      none => refusal_reply(id, :unknown_brand)
+      some(brand) => message_reply(id, compose(catalog.common, brand, request)) catch refusal {
+        refusal_reply(id, refusal)
+      }
+    }
+
+    result == if whole.size <= 65_507 { whole } else { refused(id, "reply_too_large").finish() }
+  }
+
   match try read_datagram(datagram) {
     :request(id, request) => within_datagram(id, answer_request(catalog, id, request))
     :invalid(id, detail) =>
