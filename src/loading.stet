@@ -16,14 +16,23 @@ pub InvalidFile is Shown {
 }
 
 pub fn load(folder: Path) -> Catalog {
+  // Each brand is made from its own file and the shared wording, and from nothing else.
+  claim before Catalog.add_brand(into, name, brand) {
+    last io.read(path, _) returned source
+      and path == brand_path(folder, "{name}.json")
+      and identical(brand, parse_brand(name, source, into.common))
+  }
+
   var loaded = Catalog.new(parse_shared(io.read("{folder}/shared.json")))
   for file in io.list_names("{folder}/brands") {
     name = file.strip_suffix(".json") else continue
-    loaded.add_brand(name, parse_brand(name, io.read("{folder}/brands/{file}"), loaded.common))
+    loaded.add_brand(name, parse_brand(name, io.read(brand_path(folder, file)), loaded.common))
   }
 
   loaded
 }
+
+fn brand_path(folder: Path, file: Str) -> Path { "{folder}/brands/{file}" }
 
 pub fn parse_shared(source: [u8]) -> Book {
   parse_file("shared.json", source, root => {
