@@ -1,0 +1,388 @@
+// Compares the server's replies with a plain model's, on random catalogs. The model follows
+// README.md and NOTES.md, and shares no code with the server. The server only gets JSON, so this
+// covers loading, parsing and the protocol too.
+import json
+import random { Rng }
+import ./catalog { Catalog }
+import ./loading
+import ./protocol
+
+const counts: List<Text> = ["0", "1", "2", "21", "1234", "1.5"]
+
+// `family` is the language with its script, and `chosen` has the plural form for each of `counts`.
+table Language | tag: Str  | family: Str | forms: Str           | chosen: Str {
+  en           | "en"      | "en"        | "one other"          | "other one other other other other"
+  en_gb        | "en-GB"   | "en"        | "one other"          | "other one other other other other"
+  en_au        | "en-AU"   | "en"        | "one other"          | "other one other other other other"
+  pl           | "pl"      | "pl"        | "one few many other" | "many one few many few other"
+  pt           | "pt"      | "pt"        | "one many other"     | "one one other other other one"
+  pt_pt        | "pt-PT"   | "pt"        | "one many other"     | "other one other other other other"
+  sr           | "sr"      | "sr"        | "one few other"      | "other one few one few other"
+  sr_latn      | "sr-Latn" | "sr-Latn"   | "one few other"      | "other one few one few other"
+}
+
+fn Language.with_parent(self) -> List<Language> {
+  [self] + Language.all.filter(other => other != self and other.tag == @family)
+}
+
+type Piece =
+  | words(Text)
+  | value
+  | number
+  | term(name: Text, form: Text)
+  | by_value(if_one: List<Piece>, otherwise: List<Piece>)
+  | by_gender(name: Text, feminine: List<Piece>, otherwise: List<Piece>)
+  | by_count(if_zero: List<Piece>, after_form: List<Piece>)
+
+// One owner's wording in one language. There's just one key, and `versions` is empty if it's
+// absent. The section's number marks are its `label`, so that a reply shows whose were used.
+data Section {
+  is_shared: Bool,
+  language: Language,
+  label: Text,
+  has_marks: Bool,
+  terms: Map<Text, Map<Text, Text>>,
+  versions: List<List<Piece>>,
+}
+
+data Brand {
+  languages: List<Language>,
+  fallbacks: Map<Language, List<Language>>,
+  sections: List<Section>,
+}
+
+// Drawing a catalog
+
+fn pick<T: Copy + Owned>(edit rng: Rng, choices: [T]) -> T { choices[rng.below(choices.size)] }
+
+fn draw_pieces(edit rng: Rng, label: Str, depth: Int) -> List<Piece> {
+  var pieces = List<Piece>()
+  for _ in 0..=rng.below(3) {
+    name = pick<Text>(edit rng, ["a", "b"])
+    pieces.push(match rng.below(if depth == 0 { 5 } else { 8 }) {
+      0 | 1 => :words(label + pick<Text>(edit rng, ["", " żółw's ", ` {n} #\`]))
+      2 => :value
+      3 => :number
+      4 => :term(name, pick<Text>(edit rng, ["plain", "genitive"]))
+      kind => {
+        first = draw_pieces(edit rng, label, depth - 1)
+        second = draw_pieces(edit rng, label.upper_ascii(), depth - 1)
+        match kind {
+          5 => :by_value(first, second)
+          6 => :by_gender(name, first, second)
+          else => :by_count(first, second)
+        }
+      }
+    })
+  }
+
+  pieces
+}
+
+fn draw_section(edit rng: Rng, owner: Str, language: Language) -> Section {
+  label = "<{owner} {language.tag}>"
+  var terms = Map<Text, Map<Text, Text>>()
+  for name in ["a", "b"] {
+    if rng.below(2) == 0 { continue }
+    var forms = Map.of_pairs<Text, Text>([
+      ("plain", `{n}` + "{label}{name}"),
+      ("genitive", "{label}{name}'s"),
+      ("gender", pick<Text>(edit rng, ["feminine", "neuter"])),
+    ])
+    if rng.below(3) == 0 { forms.swap_remove(pick(edit rng, forms.keys())) }
+    terms[name] = forms
+  }
+
+  var versions = List<List<Piece>>()
+  for index in 0..pick(edit rng, [0, 0, 0, 1, 2, 3]) {
+    versions.push(draw_pieces(edit rng, "{label}{index}", rng.below(3)))
+  }
+
+  // Every language has marks, from its parent at least, or no brand could offer it.
+  is_shared = owner == "shared"
+  has_marks = (is_shared and language.tag == language.family) or rng.below(3) == 0
+  Section { is_shared, language, label, has_marks, terms, versions }
+}
+
+fn draw_brand(edit rng: Rng, name: Str) -> Brand {
+  var languages = copy Language.all[..]
+  rng.shuffle(edit languages)
+  languages.truncate(1 + rng.below(5))
+  var fallbacks = Map<Language, List<Language>>(), sections = List<Section>()
+  for language in Language.all {
+    if rng.below(3) == 0 {
+      fallbacks[language] = [pick(edit rng, languages), pick(edit rng, languages)]
+    }
+
+    if languages.any(offered => offered.with_parent().has(language)) and rng.below(4) > 0 {
+      sections.push(draw_section(edit rng, name, language))
+    }
+  }
+
+  Brand { languages, fallbacks, sections }
+}
+
+// Writing it as files
+
+fn braced(text: Str) -> Text { `{` + text + `}` }
+
+fn spell(pieces: [Piece], language: Language) -> Text {
+  pieces
+    .map(piece => match piece {
+      :words(words) =>
+        words.replace(`\`, `\\`).replace(`{`, `\{`).replace(`}`, `\}`).replace("#", `\#`)
+      :value => `{v}`
+      :number => `{n, number}`
+      :term(name, form) => braced("@{name}.{form}")
+      :by_value(if_one, otherwise) =>
+        braced("v, select, {arm("1", if_one, language)} {arm("other", otherwise, language)}")
+      :by_gender(name, feminine, otherwise) => {
+        arms = arm("other", otherwise, language) + arm("feminine", feminine, language)
+        braced("@{name}.gender, select, {arms}")
+      }
+      :by_count(if_zero, after_form) => {
+        arms = language.forms.words()
+          .map(form => form + braced("# {form}" + spell(after_form, language)))
+        braced("n, plural, {arms.join(" ")} {arm("=0", if_zero, language)}")
+      }
+    })
+    .join("")
+}
+
+fn arm(label: Str, pieces: [Piece], language: Language) -> Text {
+  "{label} " + braced(spell(pieces, language))
+}
+
+fn wording_json(sections: [Section]) -> json.Writer {
+  var wording = json.object()
+  for section in sections {
+    var members = json.object().put("terms", section.terms)
+    if section.has_marks {
+      marks = json.object().text("decimal", ".{section.label}").text("group", ",{section.label}")
+      members = members.object("numbers", marks)
+    }
+
+    if not section.versions.is_empty() {
+      texts = section.versions.map(version => spell(version, section.language))
+      members = members.object("messages", json.object().texts("key", texts))
+    }
+
+    wording = wording.object(section.language.tag, members)
+  }
+
+  wording
+}
+
+fn tags(languages: [Language]) -> List<Text> { languages.map(language => language.tag) }
+
+fn brand_json(brand: Brand) -> Text {
+  var fallbacks = json.object()
+  for language, targets in brand.fallbacks {
+    fallbacks = fallbacks.texts(language.tag, tags(targets))
+  }
+
+  json.object()
+    .texts("languages", tags(brand.languages))
+    .object("fallbacks", fallbacks)
+    .object("wording", wording_json(brand.sections))
+    .finish()
+}
+
+// The model
+
+data Question { reader: Language, values: Map<Text, Text>, max_length: Int }
+
+// `sections` are those of one stop on the route, best first, and `language` is the wording's.
+data Scope { sections: List<Section>, language: Language, values: Map<Text, Text> }
+
+data Filled { text: Text = "", has_shared_term: Bool = false }
+
+data Refused { reason: Text, more: Text = "" }
+
+fn route(brand: Brand, reader: Language) -> List<Language> {
+  own = reader.with_parent().filter(language => brand.languages.has(language))
+  listed = reader.with_parent().flat_map(language => copy brand.fallbacks.get(language) else [])
+  own
+    + listed
+    + brand.languages.filter(other => other.family == reader.family)
+    + [brand.languages[0]]
+}
+
+fn Scope.term(self, name: Str, form: Str) -> Filled? {
+  section = try @sections.first_where(each => each.terms.has(name))
+  Filled { text: try section.terms[name].get(form), has_shared_term: section.is_shared }
+}
+
+fn Scope.has_terms(self, pieces: [Piece]) -> Bool {
+  pieces.all(piece => match piece {
+    :words(_) | :value | :number => true
+    :term(name, form) => @term(name, form) is not none
+    :by_gender(name, first, second) =>
+      @term(name, "gender") is not none and @has_terms(first + second)
+    :by_value(first, second) | :by_count(first, second) => @has_terms(first + second)
+  })
+}
+
+fn Scope.value(self, name: Str) -> Text fails Refused {
+  @values.get(name)
+    else fail Refused { reason: "missing_value", more: `,"value":` + json.quote(name) }
+}
+
+// Returns the position of the count in `counts`.
+fn Scope.count(self) -> Size fails Refused {
+  counts.find(@value("n")) else fail Refused { reason: "not_a_number", more: `,"value":"n"` }
+}
+
+fn Scope.number(self) -> Text fails Refused {
+  label = @sections.first_where(section => section.has_marks)?.label else panic("there are marks")
+  counts[@count()].replace("1234", "1,{label}234").replace("1.5", "1.{label}5")
+}
+
+fn Filled.add_term(edit self, scope: Scope, name: Str, form: Str) -> Text {
+  term = scope.term(name, form) else panic("the version has its terms")
+  @has_shared_term = @has_shared_term or term.has_shared_term
+  term.text
+}
+
+fn Filled.add(edit self, scope: Scope, pieces: [Piece]) fails Refused {
+  for piece in pieces {
+    match piece {
+      :words(words) => @text += words
+      :value => @text += scope.value("v")
+      :number => @text += scope.number()
+      :term(name, form) => @text.add(@add_term(scope, name, form))
+      :by_value(if_one, otherwise) =>
+        @add(scope, if scope.value("v") == "1" { if_one } else { otherwise })
+      :by_gender(name, feminine, otherwise) => @add(
+        scope,
+        if @add_term(scope, name, "gender") == "feminine" { feminine } else { otherwise },
+      )
+      :by_count(if_zero, _) if counts[scope.count()] == "0" => @add(scope, if_zero)
+      :by_count(_, after_form) => {
+        @text += "{scope.number()} {scope.language.chosen.words().list()[scope.count()]}"
+        @add(scope, after_form)
+      }
+    }
+  }
+}
+
+// Returns the members of the reply that follow its status.
+fn message(common: [Section], brand: Brand, question: Question) -> Text fails Refused {
+  var has_passed_over = false
+  for stop in route(brand, question.reader) {
+    sections = [brand.sections[..], common].flat_map(book => {
+      stop.with_parent().flat_map(language => book.filter(section => section.language == language))
+    })
+
+    for section in sections.filter(each => not each.versions.is_empty()) {
+      scope = Scope { sections, language: section.language, values: question.values }
+      if scope.has_terms(section.versions[0]) {
+        return fitted(section, scope, question, has_passed_over)
+      }
+
+      has_passed_over = true
+    }
+  }
+
+  fail Refused { reason: if has_passed_over { "missing_term" } else { "no_wording" } }
+}
+
+fn fitted(section: Section, scope: Scope, question: Question, has_passed_over: Bool) -> Text {
+  var usable = List<(Int, Filled)>()
+  for index, version in section.versions {
+    if not scope.has_terms(version) { continue }
+    var filled = Filled {}
+    filled.add(scope, version)
+    usable.push((index, filled))
+  }
+
+  lengths = usable.map(((_, filled)) => filled.text.char_count())
+  at = lengths.find_where(length => length <= question.max_length)
+    else fail Refused { reason: "too_long", more: `,"shortest":` + "{lengths.sorted()[0]}" }
+  (index, filled) = usable[at]
+  is_related = section.language.family == question.reader.family
+  fallbacks: List<(Text, Bool)> = [
+    ("related_language", is_related and section.language != question.reader),
+    ("other_language", not is_related),
+    ("shared_wording", section.is_shared),
+    ("shared_term", filled.has_shared_term),
+    ("missing_term", has_passed_over or at != index),
+    ("shorter_version", index > 0),
+  ]
+  used = fallbacks.filter(each => each.1).map(each => json.quote(each.0)).join(",")
+  `"text":`
+    + json.quote(filled.text)
+    + `,"language":"`
+    + section.language.tag
+    + `","fallbacks":[`
+    + used
+    + "]"
+}
+
+fn model_reply(common: [Section], brand: Brand, question: Question) -> Text {
+  members = message(common, brand, question) catch refused {
+    return braced(`"status":"refused","reason":` + json.quote(refused.reason) + refused.more)
+  }
+
+  braced(`"status":"ok",` + members)
+}
+
+// The comparison
+
+fn draw_question(edit rng: Rng, reader: Language) -> Question {
+  var values = Map<Text, Text>()
+  if rng.below(12) > 0 { values["n"] = pick(edit rng, counts + counts + ["many"]) }
+  if rng.below(12) > 0 {
+    values["v"] = pick<Text>(edit rng, ["1", "", `{n}"#`, "ż".repeat(40)])
+  }
+
+  Question { reader, values, max_length: pick(edit rng, [rng.below(30), rng.below(80), 10_000]) }
+}
+
+// Returns the replies, once they've all matched. The model is only ever shown the brand that asks.
+fn compare(seed: u64) -> List<Text> {
+  var rng = random.new(seed), common = List<Section>(), brands = Map<Text, Brand>()
+  for language in Language.all { common.push(draw_section(edit rng, "shared", language)) }
+  var loaded = Catalog.new(
+    loading.parse_shared(json.object().object("wording", wording_json(common)).finish())
+  )
+  for name in ["ash", "elm"] {
+    brands[name] = draw_brand(edit rng, name)
+    loaded.add_brand(name, loading.parse_brand(name, brand_json(brands[name]), loaded.common))
+  }
+
+  var replies = List<Text>()
+  for name, brand in brands {
+    for reader in Language.all {
+      question = draw_question(edit rng, reader)
+      request = json.object()
+        .text("brand", name)
+        .text("language", reader.tag)
+        .text("key", "key")
+        .put("values", question.values)
+        .put("max_length", question.max_length)
+        .finish()
+      expected = model_reply(common, brand, question)
+      expect (seed, request, protocol.answer(loaded, request)) == (seed, request, some(expected))
+      replies.push(expected)
+    }
+  }
+
+  replies
+}
+
+test "every reply is the model's" (seed: u64) { _ = compare(seed) }
+
+test "the catalogs that are drawn lead to every fallback and refusal" {
+  var replies = List<Text>()
+  for seed in 0..200 { replies += compare(u64(seed)) }
+  fallbacks =
+    "related_language other_language shared_wording shared_term missing_term shorter_version"
+  for fallback in fallbacks.words() {
+    expect replies.any(reply => reply.cut_text(`"fallbacks"`).1?.contains(fallback) == true)
+  }
+
+  for reason in "too_long no_wording missing_term missing_value not_a_number".words() {
+    expect replies.any(reply => reply.contains(`"reason":"` + reason))
+  }
+}
