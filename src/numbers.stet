@@ -13,7 +13,7 @@ pub data Number {
   whole: Digits,
   fraction: Digits = 0,
   places: Places = 0,
-}
+} where places > 0 or fraction == 0
 
 // Reads a number such as 5, -12 or 1.50.
 pub fn Number.parse(text: Str) -> Number? {

@@ -1,4 +1,5 @@
 // Which plural form a language uses for a number, by the cardinal rules of Unicode's CLDR 42.
+import ./cldr
 import ./language { Tag }
 import ./numbers { Number }
 
@@ -66,7 +67,7 @@ pub fn Rule.form(self, number: Number) -> Form {
   // No count asks for a form that the translator wasn't made to write.
   claim @forms().has(result)
 
-  claim if self is :polish { result == polish_by_cldr(number.whole, number.places) }
+  claim result == cldr.form(self, number)
 
   Number { whole, fraction, places, .. } = number
   has_point = places > 0
@@ -108,13 +109,6 @@ pub fn Rule.form(self, number: Number) -> Form {
   }
 }
 
-// CLDR's own words for Polish, where i is the whole part and v is the number of decimal places.
-spec fn polish_by_cldr(i: Int, v: Int) -> Form {
-  if v != 0 { return :other }
-  if i == 1 { return :one }
-  if 2 <= i % 10 <= 4 and not (12 <= i % 100 <= 14) { :few } else { :many }
-}
-
 fn one_if(is_singular: Bool) -> Form {
   if is_singular { :one } else { :other }
 }
@@ -125,6 +119,8 @@ fn last_part(number: Number) -> Int {
 }
 
 fn without_final_zeros(digits: Int) -> Int {
+  claim result == cldr.without_trailing_zeros(digits)
+
   var rest = digits
   while rest > 0 and rest % 10 == 0 { rest /= 10 }
   rest
