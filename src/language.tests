@@ -13,6 +13,8 @@ test "a malformed tag is refused" {
   expect Tag.parse("pl" + "-a".repeat(50)) is none
 }
 
+test "a tag may have 100 bytes" { expect tag("pl" + "-a".repeat(49)).text.size == 100 }
+
 test "a tag that's accepted reads back as itself, and its parents are related to it" (text: Text) {
   parsed = Tag.parse("de-{text}") else return
   expect Tag.parse(parsed.text) == parsed

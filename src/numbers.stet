@@ -83,3 +83,12 @@ test "no digit is lost or changed" (whole: Digits, fraction: Digits, is_negative
   style = NumberStyle { decimal: ".", group: "_" }
   expect style.format(try Number.parse(text)).replace("_", "") == text
 }
+
+test "a number below one keeps its sign and its zeros" {
+  text = each("-0.5", "-0.050", "0.000000000000000001", "-0.000000000000000001")
+  expect NumberStyle { decimal: ".", group: "," }.format(try Number.parse(text)) == text
+}
+
+test "thousands are grouped as std groups them" (whole: Digits) {
+  expect NumberStyle { decimal: ".", group: "," }.format(Number { whole }) == whole.with_commas()
+}

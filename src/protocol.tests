@@ -34,6 +34,65 @@ test "a value is a string or a number, which keeps its digits" {
     == "bad_request"
 }
 
+// Asks a brand that has these members in its English section.
+fn ask_own(
+  section: json.Writer,
+  key: Str,
+  values: json.Writer,
+  brand: Str = "Elm",
+  max_length: Int = 100_000,
+) -> Text {
+  file =
+    json.object().texts("languages", ["en"]).object("wording", json.object().object("en", section))
+  var made = small_catalog()
+  made.add_brand("Elm", loading.parse_brand("Elm", file.finish(), made.common))
+  request = json.object()
+    .text("brand", brand)
+    .text("language", "en")
+    .text("key", key)
+    .object("values", values)
+    .put("max_length", max_length)
+  answer(made, request.finish()) else panic("there was no reply")
+}
+
+fn expect_arrives_whole(text: Str) {
+  words = text.replace(`\`, `\\`).replace(`{`, `\{`).replace(`}`, `\}`)
+  section = json
+    .object()
+    .object("terms", json.object().object("term", json.object().text("form", text)))
+    .object("messages", json.object().text("key", words + `|{@term.form}|{value}|` + words))
+  reply = ask_own(section, "key", json.object().text("value", text))
+  expect member(reply, "text") == "{text}|{text}|{text}|{text}"
+}
+
+test "wording, terms and values reach the reply unchanged" (text: Text) {
+  expect_arrives_whole(text)
+}
+
+test "nothing is cut off or trimmed between the file and the reply" {
+  expect_arrives_whole(each("", " \t a\n\n", "z\u{307}\u{0}\u{a0}", " żółw ".repeat(1_700)))
+}
+
+test "brands, keys, values, terms and labels are all named exactly" {
+  terms = json.object().object("Term", json.object().text("Form", "upper").text("form", "lower"))
+  text = `{@Term.Form} {Role, select, Owner {upper} owner {lower} other {}} {N, plural, one {#} other {#}}`
+  section = json
+    .object()
+    .object("terms", terms)
+    .object("messages", json.object().text("Key", text).text("key", "lower"))
+  values = json.object().text("Role", "Owner").text("role", "owner").text("N", "1").text("n", "2")
+  expect member(ask_own(section, "Key", values), "text") == "upper upper 1"
+  expect member(ask_own(section, each("KEY", "Key "), values), "reason") == "no_wording"
+  expect member(ask_own(section, "Key", values, each("elm", "Elm ")), "reason") == "unknown_brand"
+}
+
+test "each of many approved versions can be used" {
+  versions = List.filled_by(20, index => "x".repeat(20 - index))
+  section = json.object().object("messages", json.object().texts("key", versions))
+  space = each(1..=20)
+  expect member(ask_own(section, "key", json.object(), max_length: space), "text").size == space
+}
+
 test "a refusal names the value that's missing, or isn't a number" {
   expect ask(`"values": {"size": "big"}`, "size")
     == `{"status":"refused","reason":"not_a_number","value":"size"}`
@@ -56,12 +115,17 @@ test "an id comes back with every kind of reply" {
   expect ask(`"id": ` + id + ", " + more).starts_with(`{"id":` + id + `,"status":`)
 }
 
+test "an id may have 200 bytes" {
+  expect ask(`"id": ` + "1".repeat(200)).starts_with(`{"id":` + "1".repeat(200) + ",")
+}
+
 test "an id that couldn't be sent back is refused" {
   expect ask(`"id": ` + each("[1]", "1".repeat(201)))
     .starts_with(`{"status":"refused","reason":"bad_request"`)
 }
 
 test "a reply that's too large for a datagram is refused whole" {
+  expect max_reply_size == 65_535 - 20 - 8  // the largest IPv4 packet, less its header and UDP's
   room = max_reply_size - ask(`"values": {"name": ""}`).size
   expect ask(`"values": {"name": "` + "x".repeat(room) + `"}`).size == max_reply_size
   expect ask(`"values": {"name": "` + "x".repeat(room + 1) + `"}`)

@@ -44,6 +44,13 @@ test "Polish counts files in four forms" {
   expect polish_files("two") fails BadValue.not_a_number("n")
 }
 
+test "an exact arm is for that very count, however it's written" {
+  text = `{n, plural, =1 {plus} =-1 {minus} =0 {zero} other {other}}`
+  expect ["1", "1.0", "01", "-1", "-1.00", "-0", "1.01", "-0.5", "11"].map(
+    n => fill(text, [("n", n)], "ja")
+  ) == ["plus", "plus", "plus", "minus", "minus", "zero", "other", "other", "other"]
+}
+
 test "# is the nearest plural's count, and plain text outside one" {
   text = `#{a, plural, other {\## {b, plural, other {#}} {b, select, other {#}}}}`
   expect fill(text, [("a", "1"), ("b", "2")], "ja") == "##1 2 1"
