@@ -37,3 +37,27 @@ test "a message can't be empty" {
   expect brand_problem(`{"languages": ["en"], "wording": {"en": {"messages": {"hi": ` + hi + `}}}}`)
     .starts_with(`"wording.en.messages.hi`)
 }
+
+// Returns the problem with a brand's file that has these members in its English section.
+fn section_problem(members: Str) -> Text {
+  brand_problem(`{"languages": ["en"], "wording": {"en": {` + members + `}}}`)
+}
+
+test "a misspelled member is a mistake, wherever it is" {
+  expect brand_problem(`{"languages": ["en"], "wordings": {}}`).contains("wordings")
+  expect section_problem(`"mesages": {}`).contains("mesages")
+  expect section_problem(`"numbers": {"decimal": ".", "group": ",", "groupfrom": 5}`)
+    .contains("groupfrom")
+  expect parse_shared(`{"wording": {}, "brands": {}}`) fails InvalidFile { file: "shared.json", .. }
+}
+
+test "wording or a fallback under something that isn't a language is a mistake" {
+  member = each(`"wording": {"English": {}}`, `"fallbacks": {"Slovak": ["en"]}`)
+  expect brand_problem(`{"languages": ["en"], ` + member + `}`).contains("isn't a language tag")
+}
+
+test "a key or a form can't be given twice" {
+  expect section_problem(`"messages": {"hi": "Hi", "ho": "Ho"}`) == "accepted"
+  expect section_problem(`"messages": {"hi": "Hi", "hi": "Ho"}`) != "accepted"
+  expect section_problem(`"terms": {"product": {"plain": "A", "plain": "B"}}`) != "accepted"
+}

@@ -156,6 +156,14 @@ test "a check lists the terms that brands lack, but not for wording that they've
   })
 }
 
+test "an error from a caller that has gone doesn't stop the server" {
+  with_server(() => {
+    socket = net.listen_udp("127.0.0.1", 8091)
+    Udp.receive.answer_next(:refused)
+    expect next_datagram(socket) is :not_yet
+  })
+}
+
 test "SIGTERM stops the server at once" {
   with_server(() => {
     since = checkpoint()
