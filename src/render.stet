@@ -56,6 +56,7 @@ fn Rendered.add(edit self, template: Template, context: Context) fails BadValue 
       == (old @has_shared_term or uses_shared_term(template[..at], context))
     invariant is_finished(template[..at], context)
 
+    proof one_more_part(template, at, context)  // This keeps the proof's search short.
     match part {
       :words(words) => @text.add(words)
       :insert(subject) => @text.add(@look_up(subject, context))
@@ -113,18 +114,22 @@ fn Context.number(self, name: Str) -> Number fails BadValue {
 // The rest of this file says what a template means, for the claims. The code above doesn't use it.
 
 pub spec fn whole_text(template: [Part], context: Context) -> [u8] {
+  opaque
   parts_used(template, context).flat_map(part => (own_text(part, context) else "").bytes)
 }
 
 pub spec fn uses_shared_term(template: [Part], context: Context) -> Bool {
+  opaque
   parts_used(template, context).any(part => is_shared_term(part, context))
 }
 
 pub spec fn is_finished(template: [Part], context: Context) -> Bool {
+  opaque
   parts_used(template, context).all(part => own_text(part, context) is not none)
 }
 
 pub spec fn has_problem(template: [Part], context: Context, problem: BadValue) -> Bool {
+  opaque
   parts_used(template, context).any(part => is_at_fault(part, context, problem))
 }
 
@@ -201,4 +206,43 @@ fn exact_count(name: Str, context: Context) -> Int? { (try count_of(name, contex
 
 fn plural_form(name: Str, context: Context) -> Form? {
   (try Rule.of(context.language)).form(try count_of(name, context))
+}
+
+proof fn one_more_part(template: [Part], at: Int, context: Context) {
+  require 0 <= at < template.size
+
+  spec done = template[..at]
+  spec next = template[..at + 1]
+  spec part = template[at]
+  spec arm = arm_taken(part, context)
+  claim whole_text(next, context)
+    == whole_text(done, context)
+      + (own_text(part, context) else "").bytes
+      + whole_text(arm, context)
+  claim uses_shared_term(next, context)
+    == (uses_shared_term(done, context)
+      or is_shared_term(part, context)
+      or uses_shared_term(arm, context))
+  claim is_finished(next, context)
+    == (is_finished(done, context)
+      and own_text(part, context) is not none
+      and is_finished(arm, context))
+
+  prove parts_used([part], context) == [part] + parts_used(arm, context)
+  prove parts_used(next, context) == parts_used(done, context) + [part] + parts_used(arm, context)
+}
+
+spec fn arm_taken(part: Part, context: Context) -> [Part] {
+  if part is :select(select) {
+    label = text_of(select.subject, context) else return select.other
+    return select.arms.get(label) else select.other
+  }
+
+  :plural(choice) = part else return []
+  if exact_count(choice.name, context) is some(count) and choice.exact.get(count) is some(arm) {
+    return arm
+  }
+
+  form = plural_form(choice.name, context) else return []
+  choice.forms.get(form) else []
 }
