@@ -13,10 +13,11 @@
 4. A brand's term appears in the grammatical form that the sentence asks for, in that sentence's language. No other form stands in for it.
 5. The reply names every fallback that was used, and none that wasn't.
 6. A message is finished: no placeholder is left in it, and a caller's value is never read as wording.
+7. Only this machine, which is 127.0.0.0/8 and ::1, and the networks given to `--allow` are answered. A 6to4 or NAT64 address with 127.0.0.1 inside it isn't this machine.
 
 ## Other rules
 - A language tag may be in any case, with `_` for `-`, and of up to 100 bytes. Brand names, keys and the names of values are compared exactly.
-- A tag's script is never dropped, so `zh-Hant` doesn't reach `zh` unless the brand's `fallbacks` say so.
+- A tag's script is never dropped, so `zh-Hant` and `zh-yue-Hant` don't reach `zh` unless the brand's `fallbacks` say so.
 - A fallback's own `fallbacks` aren't followed, and a fallback has to be one of the brand's languages.
 - A language that the brand doesn't offer is never used, even if there's shared wording in it. Wording in a brand's file that none of its languages could reach is a mistake.
 - Any mistake in any file, including an empty message or an unknown member, stops the server from starting. A missing term isn't a mistake. Files in brands/ that don't end in `.json` are ignored.
