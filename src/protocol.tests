@@ -61,8 +61,15 @@ fn expect_arrives_whole(text: Str) {
     .object()
     .object("terms", json.object().object("term", json.object().text("form", text)))
     .object("messages", json.object().text("key", words + `|{@term.form}|{value}|` + words))
-  reply = ask_own(section, "key", json.object().text("value", text))
-  expect member(reply, "text") == "{text}|{text}|{text}|{text}"
+  reply =
+    ask_own(section, "key", json.object().text("value", text), max_length: Int(u32.max_value()))
+  quoted = json.quote("{text}|{text}|{text}|{text}")
+  whole = `{"status":"ok","text":` + quoted + `,"language":"en","fallbacks":[]}`
+  if whole.size <= 65_507 {
+    expect reply == whole
+  } else {
+    expect reply == `{"status":"refused","reason":"reply_too_large"}`
+  }
 }
 
 test "wording, terms and values reach the reply unchanged" (text: Text) {
@@ -71,6 +78,10 @@ test "wording, terms and values reach the reply unchanged" (text: Text) {
 
 test "nothing is cut off or trimmed between the file and the reply" {
   expect_arrives_whole(each("", " \t a\n\n", "z\u{307}\u{0}\u{a0}", " żółw ".repeat(1_700)))
+}
+
+test "text that only outgrows a datagram once it's escaped is refused whole" {
+  expect_arrives_whole("\u{0}".repeat(each(2_700, 2_728)))
 }
 
 test "brands, keys, values, terms and labels are all named exactly" {
