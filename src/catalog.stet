@@ -25,7 +25,13 @@ pub type Catalog { pub readonly common: Book, brands: Map<Text, Brand> }
 
 pub fn Catalog.new(take common: Book) -> Catalog { Catalog { common, brands: Map() } }
 
-pub fn Catalog.brand(self, name: Str) -> read Brand? { @brands.get(name) }
+pub fn Catalog.brand(self, name: Str) -> read Brand? {
+  // It's the brand that's filed under that very name. The claim that no reply depends on another
+  // brand rests on this.
+  claim identical(result, @brands.get(name))
+
+  @brands.get(name)
+}
 
 pub fn Catalog.brand_names(self) -> List<Text> { @brands.keys() }
 
