@@ -43,6 +43,13 @@ fn section_problem(members: Str) -> Text {
   brand_problem(`{"languages": ["en"], "wording": {"en": {` + members + `}}}`)
 }
 
+test "a form of a term can't be blank" {
+  terms = `"terms": {"trash": {"nominative": "Niszczarka", "genitive": "FORM"}}`
+  expect section_problem(terms.replace("FORM", "Niszczarki")) == "accepted"
+  expect section_problem(terms.replace("FORM", each("", " ", `\u00a0`)))
+    == `"wording.en.terms.trash.genitive": can't be blank`
+}
+
 test "a misspelled member is a mistake, wherever it is" {
   expect brand_problem(`{"languages": ["en"], "wordings": {}}`).contains("wordings")
   expect section_problem(`"mesages": {}`).contains("mesages")
