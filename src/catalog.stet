@@ -4,7 +4,10 @@ import ./numbers { NumberStyle }
 import ./template { Template, TermForm }
 
 // A brand's word for something, in each of its grammatical forms. The catalog names those freely.
-pub type Term = Map<Text, Text>
+pub type Term = Map<Text, FormText>
+
+// A blank form would leave a hole in a sentence, or make it agree with the wrong gender.
+pub type FormText = Text where not it.is_blank(), "can't be blank"
 
 // A message's text, and the forms of terms that it can't be used without.
 pub data Version { template: Template, needs: List<TermForm> }
