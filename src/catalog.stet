@@ -7,7 +7,7 @@ import ./template { Template, TermForm }
 pub type Term = Map<Text, FormText>
 
 // A blank form would leave a hole in a sentence, or make it agree with the wrong gender.
-pub type FormText = Text where not it.is_blank(), "can't be blank"
+pub type FormText = Text where not it.is_blank()
 
 // A message's text, and the forms of terms that it can't be used without.
 pub data Version { template: Template, needs: List<TermForm> }

@@ -4,7 +4,7 @@ import io
 import json
 import scan
 import system
-import ./catalog { Book, Brand, Catalog, Section, Version, Wording, number_style }
+import ./catalog { Book, Brand, Catalog, FormText, Section, Version, Wording, number_style }
 import ./language { Offer, Tag }
 import ./numbers { NumberStyle }
 import ./template { Template }
@@ -112,10 +112,15 @@ fn read_book(node: json.Node, is_used: fn(Tag) -> Bool) -> Book {
     section.deny_unknown_names(["numbers", "terms", "messages"])
     Section {
       numbers: section.get("numbers").map(style => style.decode_strict<NumberStyle>()),
-      terms: read_members(section.at("terms"), term => read_members(term, form => form.text())),
+      terms: read_members(section.at("terms"), term => read_members(term, read_form)),
       messages: read_members(section.at("messages"), message => read_wording(message, language)),
     }
   })
+}
+
+// Translators' tools export what isn't translated yet as an empty text.
+fn read_form(node: json.Node) -> FormText {
+  FormText.of(node.text()) else fail node.error("can't be blank")
 }
 
 // A wording is a text, or a list of a text and its shorter versions.

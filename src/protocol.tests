@@ -57,13 +57,14 @@ fn ask_own(
 
 fn expect_arrives_whole(text: Str) {
   words = text.replace(`\`, `\\`).replace(`{`, `\{`).replace(`}`, `\}`)
+  form = if text.is_blank() { "{text}x{text}" } else { "{text}" }  // A blank one wouldn't load.
   section = json
     .object()
-    .object("terms", json.object().object("term", json.object().text("form", text)))
+    .object("terms", json.object().object("term", json.object().text("form", form)))
     .object("messages", json.object().text("key", words + `|{@term.form}|{value}|` + words))
   reply =
     ask_own(section, "key", json.object().text("value", text), max_length: Int(u32.max_value()))
-  quoted = json.quote("{text}|{text}|{text}|{text}")
+  quoted = json.quote("{text}|{form}|{text}|{text}")
   whole = `{"status":"ok","text":` + quoted + `,"language":"en","fallbacks":[]}`
   if whole.size <= 65_507 {
     expect reply == whole
