@@ -43,6 +43,16 @@ fn section_problem(members: Str) -> Text {
   brand_problem(`{"languages": ["en"], "wording": {"en": {` + members + `}}}`)
 }
 
+fn message_problem(version: Str) -> Text {
+  section_problem(`"messages": {"hi": ["Hello there", ` + json.quote(version) + `]}`)
+}
+
+test "a message can't be blank, even for just some counts" {
+  version = each(" ", `{n, plural, one {# file} other {}}`)
+  expect message_problem(version).starts_with(`"wording.en.messages.hi[1]": can't be blank`)
+  expect message_problem(`file{n, plural, one {} other {s}}`) == "accepted"
+}
+
 test "a form of a term can't be blank" {
   terms = `"terms": {"trash": {"nominative": "Niszczarka", "genitive": "FORM"}}`
   expect section_problem(terms.replace("FORM", "Niszczarki")) == "accepted"
