@@ -1,3 +1,5 @@
+import random { Rng }
+
 const shared_file = `{"wording": {"en": {"numbers": {"decimal": ".", "group": ","}}}}`
 
 fn brand_problem(source: Str) -> Text {
@@ -51,6 +53,54 @@ test "a message can't be blank, even for just some counts" {
   version = each(" ", `{n, plural, one {# file} other {}}`)
   expect message_problem(version).starts_with(`"wording.en.messages.hi[1]": can't be blank`)
   expect message_problem(`file{n, plural, one {} other {s}}`) == "accepted"
+}
+
+// A version's text, and everything that a reader could see of it.
+data Drawn { text: Text, readings: List<Text> }
+
+fn draw_version(edit rng: Rng, depth: Int) -> Drawn {
+  var drawn = Drawn { text: "", readings: [""] }
+  for _ in 0..rng.below(3) {
+    part = draw_part(edit rng, depth)
+    drawn.text += part.text
+    drawn.readings = drawn.readings.flat_map(start => part.readings.map(end => start + end))
+  }
+
+  drawn
+}
+
+fn draw_part(edit rng: Rng, depth: Int) -> Drawn {
+  match rng.below(if depth == 0 { 5 } else { 9 }) {
+    0 => Drawn { text: " ", readings: [" "] }
+    1 => Drawn { text: "Hi", readings: ["Hi"] }
+    2 => Drawn { text: `{name}`, readings: ["Ola"] }
+    3 => Drawn { text: `{n, number}`, readings: ["5"] }
+    4 => Drawn { text: `{@product.plain}`, readings: ["Elm"] }
+    5 | 6 => draw_choice(edit rng, "select", "owner other", depth)
+    else => draw_choice(edit rng, "plural", "=0 one other", depth)
+  }
+}
+
+// Each choice has a value of its own, so a caller can reach any mix of arms.
+fn draw_choice(edit rng: Rng, kind: Str, labels: Str, depth: Int) -> Drawn {
+  var drawn = Drawn { text: "\{v{rng.below(1_000_000_000)}, {kind},", readings: [] }
+  for label in labels.words() {
+    arm = draw_version(edit rng, depth - 1)
+    drawn.text += " {label} " + `{` + arm.text + `}`
+    drawn.readings += arm.readings
+  }
+
+  drawn.text += `}`
+  drawn
+}
+
+test "a version loads just if every reader would see something" (seed: u64) {
+  var rng = random.new(seed)
+  for _ in 0..20 {
+    Drawn { text, readings } = draw_version(edit rng, 2)
+    expect (text, message_problem(text) == "accepted")
+      == (text, readings.all(reading => not reading.is_blank()))
+  }
 }
 
 test "a form of a term can't be blank" {
