@@ -6,6 +6,7 @@
 - **Which wins, the reader's language or the brand's voice?** The language. Shared Polish wording is used before the brand's own English, and the reply says so.
 - **May another language stand in for a message that's too long?** No. Only the shorter versions that are listed with the selected wording count as approved.
 - **May a form of a term be blank on purpose,** such as an article that one brand has no need of? No, since it can't be told from one that isn't translated yet. A message can `select` on a fact about the term instead.
+- **Should an empty arm inside a sentence be a mistake too?** It's allowed, for endings such as `file{n, plural, one {} other {s}}`. So an untranslated arm in `Moved {n, plural, one {# file} other {}} to Trash` loads, and gives "Moved  to Trash".
 
 ## Rules that must always hold
 1. One brand's private wording never appears in another's message, and no reply to one brand depends on another's file.
@@ -21,7 +22,8 @@
 - A tag's script is never dropped, so `zh-Hant` and `zh-yue-Hant` don't reach `zh` unless the brand's `fallbacks` say so.
 - A fallback's own `fallbacks` aren't followed, and a fallback has to be one of the brand's languages.
 - A language that the brand doesn't offer is never used, even if there's shared wording in it. Wording in a brand's file that none of its languages could reach is a mistake.
-- Any mistake in any file, including an empty message, a blank form of a term or an unknown member, stops the server from starting. A missing term isn't a mistake. Files in brands/ that don't end in `.json` are ignored.
+- Any mistake in any file, including an unknown member, stops the server from starting. A missing term isn't a mistake. Files in brands/ that don't end in `.json` are ignored.
+- A form of a term can't be blank, and nor can a version, whichever mix of its arms is taken. An arm may be empty if there's other text beside it, as in `file{n, plural, one {} other {s}}`.
 - All of a term's forms come from one place. A gap in the brand's term isn't filled from the shared one.
 - A version needs the terms in all of its arms, whatever the values. If the full version lacks one, the whole wording is passed over.
 - Every version that has its terms is filled in, so a value that only a shorter version uses is needed even when the full one fits. Extra values are ignored.

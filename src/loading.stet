@@ -132,8 +132,8 @@ fn read_wording(node: json.Node, language: Tag) -> Wording {
 fn read_version(node: json.Node, language: Tag) -> Version {
   parsed = read_template(node, language)
 
-  // Translators' tools export what isn't translated yet as an empty text, and it would always fit.
-  if parsed.is_empty() { fail node.error("can't be empty") }
+  // An arm that isn't translated yet may be exported empty too, and a blank text would always fit.
+  if template.can_be_blank(parsed) { fail node.error("can't be blank, whichever arms are taken") }
   Version { needs: template.term_forms(parsed), template: parsed }
 }
 

@@ -69,6 +69,18 @@ fn Subject.term_forms(self) -> List<TermForm> {
   if self is :term(wanted) { [wanted] } else { [] }
 }
 
+// Whether some mix of its arms leaves a reader nothing to see.
+pub fn can_be_blank(template: Template) -> Bool {
+  template.all(part => match part {
+    :words(words) => words.is_blank()
+    :insert(_) | :number(_) => false
+    :select(select) => has_blank_arm(select.arms) or can_be_blank(select.other)
+    :plural(choice) => has_blank_arm(choice.exact) or has_blank_arm(choice.forms)
+  })
+}
+
+fn has_blank_arm<K: Key>(arms: Map<K, Template>) -> Bool { arms.any((_, arm) => can_be_blank(arm)) }
+
 // Stops at the end, or before a closing brace.
 fn parse_parts(edit input: scan.Scanner, scope: Scope) -> Template {
   max_depth 32
