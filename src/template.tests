@@ -17,6 +17,11 @@ test "a select has one arm for each label, and one for other" {
   expect problem(`{a, date}`).starts_with("expected")
 }
 
+test "a select can't have an arm for an exact count" {
+  expect problem(`{n, select, =0 {No files} other {Files}}`)
+    == "a select's label has no =, which is only for a plural's counts"
+}
+
 test "a plural has exactly the forms of its language" {
   english = `{n, plural, one {# file} other {# files}}`
   expect problem(english, "en") == "accepted"
