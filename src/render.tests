@@ -51,6 +51,14 @@ test "an exact arm is for that very count, however it's written" {
   ) == ["plus", "plus", "plus", "minus", "minus", "zero", "other", "other", "other"]
 }
 
+test "an arm that parses is taken for the value that it names" (count: Int) {
+  value = each("{count}", "{Int.max_value()}", "0{count}", "{count}.0", "a{count}")
+  label = each("", "=") + value
+  text = `{v, ` + each("select", "plural") + ", {label} " + `{taken} other {passed over}}`
+  _ = templates.parse(text, tag("ja")) catch _ { return }
+  expect (text, fill(text, [("v", value)], "ja")) == (text, "taken")
+}
+
 test "# is the nearest plural's count, and plain text outside one" {
   text = `#{a, plural, other {\## {b, plural, other {#}} {b, select, other {#}}}}`
   expect fill(text, [("a", "1"), ("b", "2")], "ja") == "##1 2 1"
