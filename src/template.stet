@@ -11,6 +11,7 @@
 // quoting would swallow the placeholder in French such as l'{name}.
 import scan
 import ./language { Tag }
+import ./numbers { Number }
 import ./plural { Form, Rule }
 
 pub type Template = List<Part>
@@ -141,6 +142,10 @@ fn parse_placeholder(edit input: scan.Scanner, scope: Scope) -> Part {
 
 fn parse_select(edit input: scan.Scanner, scope: Scope, take subject: Subject) -> Select {
   var arms = parse_arms(edit input, scope)
+  if arms.any((label, _) => label.starts_with("=")) {
+    fail input.error("a select's label has no =, which is only for a plural's counts")
+  }
+
   other = arms.swap_remove("other") else fail input.error("a select needs an arm for other")
   Select { subject, arms, other }
 }
@@ -150,7 +155,7 @@ fn parse_plural(edit input: scan.Scanner, language: Tag, name: Str) -> Plural {
   rule = Rule.of(language) else fail input.error("the plural rule of {language.text} isn't known")
   var exact = Map<Int, Template>(), forms = Map<Form, Template>()
   for label, arm in parse_arms(edit input, Scope { language, count: name }) {
-    if label.strip_prefix("=")?.to_int() is some(count) and label == "={count}" {
+    if Number.parse(label.trim_prefix("="))?.to_int() is some(count) and label == "={count}" {
       exact[count] = arm
     } else if Form.from_name(label) is some(form) and rule.forms().has(form) {
       forms[form] = arm
