@@ -1,3 +1,4 @@
+import json
 import ./loading
 
 const shared_file = `
@@ -22,4 +23,24 @@ test "gaps are found in every language and every version" {
   loaded.add_brand("elm", loading.parse_brand("elm", elm_file, loaded.common))
   expect find(loaded)
     == ["elm en: open needs @product.short", "elm pl: open needs @product.accusative"]
+}
+
+// Returns the gaps of a brand in English that has these terms and messages, and shares nothing.
+fn gaps_of(terms: Map<Text, Map<Text, Text>>, messages: Map<Text, List<Text>>) -> List<Text> {
+  section = json
+    .object()
+    .object("numbers", json.object().text("decimal", ".").text("group", ","))
+    .put("terms", terms)
+    .put("messages", messages)
+  file =
+    json.object().texts("languages", ["en"]).object("wording", json.object().object("en", section))
+  var loaded = Catalog.new(Map())
+  loaded.add_brand("elm", loading.parse_brand("elm", file.finish(), loaded.common))
+  find(loaded)
+}
+
+test "a version that lacks two forms has both listed" {
+  text = `{@trash.plain} is {@trash.gender, select, other {empty}}`
+  expect gaps_of(Map(), Map.of_pairs<Text, List<Text>>([("empty", [text])]))
+    == ["elm en: empty needs @trash.plain", "elm en: empty needs @trash.gender"]
 }
