@@ -44,3 +44,30 @@ test "a version that lacks two forms has both listed" {
   expect gaps_of(Map(), Map.of_pairs<Text, List<Text>>([("empty", [text])]))
     == ["elm en: empty needs @trash.plain", "elm en: empty needs @trash.gender"]
 }
+
+type Name = a | b | c
+
+// A term, and one of its forms.
+type Need = (Name, Name)
+
+test "just the missing forms are listed, once for each key" (
+  owned: List<Need>,
+  used: List<(Name, List<Need>)>,
+) {
+  var terms = Map<Text, Map<Text, Text>>(), messages = Map<Text, List<Text>>()
+  var expected = Set<Text>()
+  for (term, form) in owned { terms.get_or_insert(term.name, Map()).put(form.name, "word") }
+  for (key, needs) in used {
+    var version = "Hi"
+    for (term, form) in needs {
+      version += `{` + "@{term.name}.{form.name}" + `}`
+      if not owned.has((term, form)) {
+        expected.add("elm en: {key.name} needs @{term.name}.{form.name}")
+      }
+    }
+
+    messages.get_or_insert(key.name, []).push(version)
+  }
+
+  expect gaps_of(terms, messages).sorted() == expected.keys().sorted()
+}
