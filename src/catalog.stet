@@ -133,10 +133,8 @@ pub fn find_term(sources: [Source], wanted: TermForm) -> TermText? {
 }
 
 // This ignores the values, so that a message's language doesn't change with its count.
-pub fn Version.missing_term(self, sources: [Source]) -> read TermForm? {
-  from self
+pub fn Version.is_usable(self, sources: [Source]) -> Bool {
+  claim result == every wanted in @needs { find_term(sources, wanted) is not none }
 
-  claim (result is none) == every wanted in @needs { find_term(sources, wanted) is not none }
-
-  @needs.first_where(wanted => find_term(sources, wanted) is none)
+  @needs.all(wanted => find_term(sources, wanted) is not none)
 }

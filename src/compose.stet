@@ -176,7 +176,7 @@ fn choose(common: Book, brand: Brand, wanted: Tag, key: Str) -> Choice fails Ref
         == (any_has_key(common, brand, route[..stop], key) or has_key(sources[..at], key))
 
       wording = source.section.messages.get(key) else continue
-      if wording.versions[0].missing_term(sources) is none {
+      if wording.versions[0].is_usable(sources) {
         return Choice { wording, source, sources, has_passed_over }
       }
 
@@ -270,13 +270,11 @@ spec fn would_do(filled: Rendered?, max_length: Int) -> Bool {
 
 // Returns none if the brand lacks one of the version's terms.
 fn draft(version: Version, context: Context) -> Rendered? fails Refusal {
-  claim if succeeds {
-    (result is none) == (version.missing_term(context.sources) is not none)
-  }
+  claim if succeeds { (result is not none) == version.is_usable(context.sources) }
 
   claim if succeeds and result is some(rendered) { rendered == render(version.template, context) }
 
-  if version.missing_term(context.sources) is not none { return none }
+  if not version.is_usable(context.sources) { return none }
   render(version.template, context) catch problem { fail :bad_value(problem) }
 }
 

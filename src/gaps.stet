@@ -1,5 +1,5 @@
 // Finds wording that a brand can't use for lack of a term, before a reader meets the fallback.
-import ./catalog { Catalog, Source }
+import ./catalog { Catalog, Source, find_term }
 
 // Returns a line for each gap.
 pub fn find(catalog: Catalog) -> List<Text> {
@@ -22,8 +22,8 @@ fn gaps_in(sources: [Source]) -> List<Text> {
   for source in sources {
     for key, wording in source.section.messages {
       if not seen.add(key) { continue }
-      for version in wording.versions {
-        if version.missing_term(sources) is some(wanted) {
+      for wanted in wording.versions.flat_map(version => version.needs) {
+        if find_term(sources, wanted) is none {
           gaps.push_unique("{key} needs @{wanted.term}.{wanted.form}")
         }
       }
