@@ -71,3 +71,10 @@ test "just the missing forms are listed, once for each key" (
 
   expect gaps_of(terms, messages).sorted() == expected.keys().sorted()
 }
+
+// This runs out of time if each gap is compared with all those before it.
+test "a long list of gaps doesn't slow the check" {
+  var messages = Map<Text, List<Text>>()
+  for key in 0..200_000 { messages["key{key.zero_pad(6)}"] = [`{@product.plain}`] }
+  expect gaps_of(Map(), messages).size == 200_000
+}
