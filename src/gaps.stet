@@ -18,17 +18,17 @@ pub fn find(catalog: Catalog) -> List<Text> {
 
 // Only looks at each key's best wording, since a brand needs no terms for what it has replaced.
 fn gaps_in(sources: [Source]) -> List<Text> {
-  var gaps = List<Text>(), seen = Set<Text>()
+  var gaps = Set<Text>(), seen = Set<Text>()
   for source in sources {
     for key, wording in source.section.messages {
       if not seen.add(key) { continue }
       for wanted in wording.versions.flat_map(version => version.needs) {
         if find_term(sources, wanted) is none {
-          gaps.push_unique("{key} needs @{wanted.term}.{wanted.form}")
+          gaps.add("{key} needs @{wanted.term}.{wanted.form}")
         }
       }
     }
   }
 
-  gaps
+  gaps.keys()
 }
