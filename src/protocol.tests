@@ -131,6 +131,11 @@ test "an id may have 200 bytes" {
   expect ask(`"id": ` + "1".repeat(200)).starts_with(`{"id":` + "1".repeat(200) + ",")
 }
 
+test "a string's quotes don't count toward an id's 200 bytes" {
+  id = json.quote("x".repeat(200))
+  expect ask(`"id": ` + id).starts_with(`{"id":` + id + ",")
+}
+
 test "an id that couldn't be sent back is refused" {
   expect ask(`"id": ` + each("[1]", "1".repeat(201)))
     .starts_with(`{"status":"refused","reason":"bad_request"`)
