@@ -136,6 +136,18 @@ test "a string's quotes don't count toward an id's 200 bytes" {
   expect ask(`"id": ` + id).starts_with(`{"id":` + id + ",")
 }
 
+test "any string comes back as the id just if it has at most 200 bytes" (text: Text) {
+  size = each(199, 200, 201)
+  start = text.first_bytes(size)
+  id = start + each("x", `"`, "\u{0}").repeat(size - start.size)
+  reply = ask(`"values": {"name": "Ola"}, "id": ` + json.quote(id))
+  if size <= 200 {
+    expect (member(reply, "id"), member(reply, "text")) == (id, "Hello, Ola")
+  } else {
+    expect reply.starts_with(`{"status":"refused","reason":"bad_request"`)
+  }
+}
+
 test "an id that couldn't be sent back is refused" {
   expect ask(`"id": ` + each("[1]", "1".repeat(201)))
     .starts_with(`{"status":"refused","reason":"bad_request"`)
