@@ -72,12 +72,10 @@ fn read_datagram(datagram: [u8]) -> Incoming? {
 
 fn read_id(node: json.Node) -> json.RawJson? {
   if not node.has_value() { return none }
-  id = node.raw()
-  if node.value() is not :text(_) | :number(_) or id.text().size > max_id_size {
-    fail node.error("must be a string or a number of at most {max_id_size} bytes")
+  match node.value() {
+    :text(text) | :number(text) if text.size <= max_id_size => node.raw()
+    else => fail node.error("must be a string or a number of at most {max_id_size} bytes")
   }
-
-  id
 }
 
 fn read_request(root: json.Node) -> Request {
