@@ -1,12 +1,17 @@
 # Notes
 
 ## Open questions about the spec
+- **Should a region imply a script?** It doesn't. If a brand offers `zh` and `zh-Hant`, a `zh-TW` reader gets `zh`, reported only as `related_language`. If it offers `zh-TW`, a `zh-Hant-TW` reader gets the default language, and shared `zh` sentences take the brand's `zh-TW` terms. README.md gives a way round. The alternative is to build in CLDR's likely scripts, and with them its aliases, such as `iw` for `he` and `no` for `nb`.
+- **Should a brand's `fallbacks` come before the reader's parent language?** They come after. So `{"en-AU": ["en-GB"]}` does nothing for a key that `en` has, if the brand offers `en` too.
+- **Should `id` be required, or a reply name its brand?** Neither is so. A caller that asks again without an `id` can get two replies, and take the second for its next request's, which may be for another brand.
 - **Who may ask for a brand's wording?** The spec names no callers but the agency's own services, so any caller that the server answers may ask for any brand. If a brand's own staff are ever to call it, each brand needs a credential.
-- **What is the space measured in?** Characters as a reader counts them (grapheme clusters), and not bytes, columns or pixels.
+- **What is the space measured in?** Characters as a reader counts them (grapheme clusters), and not bytes, columns or pixels. A value isn't screened, so it may have line breaks, direction marks or thousands of accents on one letter.
 - **Which wins, the reader's language or the brand's voice?** The language. Shared Polish wording is used before the brand's own English, and the reply says so.
 - **May another language stand in for a message that's too long?** No. Only the shorter versions that are listed with the selected wording count as approved.
 - **May a form of a term be blank on purpose,** such as an article that one brand has no need of? No, since it can't be told from one that isn't translated yet. A message can `select` on a fact about the term instead.
 - **Should an empty arm inside a sentence be a mistake too?** It's allowed, for endings such as `file{n, plural, one {} other {s}}`. So an untranslated arm in `Moved {n, plural, one {# file} other {}} to Trash` loads, and gives "Moved  to Trash".
+- **Should `--check` warn of wording that's allowed but looks mistaken?** It doesn't. A gender spelled `Feminine` takes the arm for `other`, a `{placeholder}` inside a term is shown as it is, and so is a `#` outside a plural.
+- **Should a count of `2.0` read as 2?** It doesn't, so a caller that keeps counts as floats gets "2,0 pliku" in Polish. One that writes `1e-07` is refused.
 
 ## Rules that must always hold
 1. One brand's private wording never appears in another's message, and no reply to one brand depends on another's file.
@@ -29,4 +34,6 @@
 - Every version that has its terms is filled in, so a value that only a shorter version uses is needed even when the full one fits. Extra values are ignored.
 - A number is plain decimal digits, as a JSON number or a string, with no exponent. Each side of its point is under 10^18, and it has at most 18 places. It's never rounded, so `1.0` gives "1.0 files", though it matches `=1`.
 - Numbers are written in ASCII digits, grouped in threes. There are no ordinals or dates, so a caller sends those as text.
+- An `=` label is a mistake in a select, and so is an exact count that's too large to be a number.
+- A link that leads out of the catalog's folder stops the server from starting.
 - A request with an unknown member is refused. One that repeats a name isn't taken for JSON, and gets no reply.
