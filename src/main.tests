@@ -141,6 +141,18 @@ test "a broken catalog stops the server from starting" {
   })
 }
 
+test "a check names the file and the place of wording under both zh and zh-Hans" {
+  files: List<(Str, [u8])> = [
+    ("words/shared.json", shared_file.replace(`"en":`, `"zh": {}, "zh-Hans": {}, "en":`)),
+    ("words/brands/birch.json", birch_file),
+  ]
+  scenarios.run(main, autostart: false, files: files, () => {
+    ended = run_command("--catalog words --check")
+    expect ended.exit_code == 2
+    expect ended.stderr == `brand-words: shared.json: "wording.zh-Hans": appears twice` + "\n"
+  })
+}
+
 test "a check lists the terms that brands lack, but not for wording that they've replaced" {
   files: List<(Str, [u8])> = [
     ("words/shared.json", shared_file.replace("Hello", `Hello from {@product.plain}`)),

@@ -1,0 +1,84 @@
+// What readers in different regions get from brands that offer several varieties of a language.
+import json
+import ./catalog { Catalog }
+import ./gaps
+import ./loading
+import ./protocol
+
+const shared_file = `
+  {"wording": {
+    "en": {
+      "numbers": {"decimal": ".", "group": ","},
+      "terms": {"product": {"plain": "the app"}},
+      "messages": {"open": "Open {@product.plain}"}
+    },
+    "zh": {
+      "numbers": {"decimal": ".", "group": ","},
+      "terms": {"product": {"plain": "应用"}},
+      "messages": {"open": "打开{@product.plain}"}
+    },
+    "zh-Hant": {
+      "numbers": {"decimal": ".", "group": ","},
+      "terms": {"product": {"plain": "應用程式"}},
+      "messages": {"open": "開啟{@product.plain}"}
+    },
+    "es": {"numbers": {"decimal": ",", "group": "."}, "messages": {"computer": "Ordenador"}},
+    "es-419": {"numbers": {"decimal": ".", "group": ","}, "messages": {"computer": "Computadora"}}
+  }}
+  `
+
+const elm_file =
+  `{"languages": ["en", "zh", "zh-Hant", "es", "es-419"], "fallbacks": {"es-MX": ["es-419"]}}`
+
+const fir_file = `{"languages": ["en", "zh-TW"], "wording": {"zh-TW": {"terms": {"product": {"plain": "雲端硬碟"}}}}}`
+
+fn catalog_with(brand_file: Str) -> Catalog {
+  var made = Catalog.new(loading.parse_shared(shared_file))
+  made.add_brand("brand", loading.parse_brand("brand", brand_file, made.common))
+  made
+}
+
+fn request(language: Str, key: Str) -> json.Writer {
+  json.object()
+    .text("brand", "brand")
+    .text("language", language)
+    .text("key", key)
+    .put("max_length", 40)
+}
+
+// Returns the text, its language and the fallbacks.
+fn ask(brand_file: Str, language: Str, key: Str) -> Text {
+  datagram = request(language, key).put("id", 1).finish()
+  reply = json.parse(protocol.answer(catalog_with(brand_file), datagram) else panic("no reply"))
+  fallbacks = reply.at("fallbacks").list(item => item.text()).join(" ")
+  "{reply.at("text").text()} | {reply.at("language").text()} | {fallbacks}"
+}
+
+const in_english = "Open the app | en | other_language shared_wording shared_term"
+
+test "readers in Taiwan, Hong Kong and Macao get Traditional Chinese" {
+  expect ask(elm_file, each("zh-TW", "zh_hk", "zh-MO"), "open")
+    == "開啟應用程式 | zh-Hant | related_language shared_wording shared_term"
+}
+
+test "other Chinese readers get Simplified, and so does one who names that script" {
+  expect ask(elm_file, each("zh", "zh-Hans"), "open")
+    == "打开应用 | zh-Hans | shared_wording shared_term"
+  expect ask(elm_file, each("zh-CN", "zh-Hans-TW"), "open")
+    == "打开应用 | zh-Hans | related_language shared_wording shared_term"
+}
+
+test "a Cantonese reader isn't given a script" {
+  expect ask(elm_file, "zh-yue", "open") == in_english
+}
+
+test "a brand's term for Taiwan goes in a Traditional sentence, and not in a Simplified one" {
+  expect ask(fir_file, each("zh-TW", "zh-Hant-TW"), "open")
+    == "開啟雲端硬碟 | zh-Hant | related_language shared_wording"
+  expect ask(fir_file, "zh-CN", "open") == in_english
+}
+
+test "a check spells the script out" {
+  expect gaps.find(catalog_with(fir_file.replace("plain", "short")))
+    == ["brand zh-Hant-TW: open needs @product.plain"]
+}
