@@ -21,6 +21,34 @@ test "a tag that's accepted reads back as itself, and its parents are related to
   expect parsed.lineage().all(parent => parent.is_related(parsed))
 }
 
+const letters = "ABCDEFGHIJKLMNOPQRSTUVWXYZ"
+
+test "in every region, Chinese has the script that's written, or else the region's" {
+  rest = each("", "-u-nu-hanidec", "-x-Hans-TW")
+  for region in letters.char_list().flat_map(a => letters.char_list().map(b => "{a}{b}")) {
+    implied = if ["TW", "HK", "MO"].has(region) { "Hant" } else { "Hans" }
+    expect tag("zh-{region}{rest}") == tag("zh-{implied}-{region}{rest}")
+    for script in ["Hans", "Hant", "Latn"] {
+      expect tag("zh-{script}-{region}{rest}").text.starts_with("zh-{script}-{region}")
+    }
+  }
+}
+
+test "Chinese is Simplified if neither a script nor a region follows it" {
+  rest = each("", "-419", "-1996", "-pinyin", "-x-TW", "-x-Hant")
+  expect tag("zh{rest}").text == tag("zh-Hans{rest}").text
+}
+
+test "no other tag gains a script, or is an alias" {
+  text = each("zh-yue", "zh-yue-HK", "zh-min-nan", "zho-TW", "yue-HK", "en-HK", "sr-RS", "iw", "no")
+  expect tag(text).text == text
+}
+
+test "the limit counts a tag as it's written" {
+  expect tag("zh" + "-a".repeat(49)).text == "zh-Hans" + "-a".repeat(49)
+  expect Tag.parse("zh-TW" + "-a".repeat(48)) is none
+}
+
 expect texts(tag("pl").lineage()) == "pl"
 expect texts(tag("de-CH-1996").lineage()) == "de-CH-1996 de-CH de"
 expect texts(tag("zh-Hant-TW").lineage()) == "zh-Hant-TW zh-Hant"
@@ -31,7 +59,8 @@ fn sample_tags() -> List<(Tag, Text, Text)> {
   for language in ["sr", "srn", "zh"] {
     for script in ["", "-Latn", "-Hant", "-yue-Hant"] {
       for rest in ["", "-RS", "-419", "-1996", "-RS-1996", "-RS-x-Latn"] {
-        samples.push((tag("{language}{script}{rest}"), language, script))
+        meant = if language == "zh" and script == "" { "-Hans" } else { script }
+        samples.push((tag("{language}{script}{rest}"), language, meant))
       }
     }
   }

@@ -22,6 +22,14 @@ test "two spellings of one language don't overwrite each other" {
     .contains("appears twice")
 }
 
+test "a Chinese tag with and without its script is one language, for wording and for fallbacks" {
+  (first, second) = each(("zh", "zh-Hans"), ("zh-Hant-TW", "zh-TW"))
+  (member, value) = each(("wording", `{}`), ("fallbacks", "[]"))
+  filed = json.object().raw(first, value).raw(second, value)
+  expect brand_problem(json.object().texts("languages", [first]).object(member, filed).finish())
+    == `"` + "{member}.{second}" + `": appears twice`
+}
+
 test "a mistake in a message is reported with its place" {
   expect brand_problem(`{"languages": ["en"], "wording": {"en": {"messages": {"hi": "Hi {}"}}}}`)
     == `"wording.en.messages.hi": expected a name, at column 5`

@@ -10,15 +10,30 @@ import ./protocol
 const counts: List<Text> = ["0", "1", "2", "21", "1234", "1.5"]
 
 // `family` is the language with its script, and `chosen` has the plural form for each of `counts`.
-table Language | tag: Str  | family: Str | forms: Str           | chosen: Str {
-  en           | "en"      | "en"        | "one other"          | "other one other other other other"
-  en_gb        | "en-GB"   | "en"        | "one other"          | "other one other other other other"
-  en_au        | "en-AU"   | "en"        | "one other"          | "other one other other other other"
-  pl           | "pl"      | "pl"        | "one few many other" | "many one few many few other"
-  pt           | "pt"      | "pt"        | "one many other"     | "one one other other other one"
-  pt_pt        | "pt-PT"   | "pt"        | "one many other"     | "other one other other other other"
-  sr           | "sr"      | "sr"        | "one few other"      | "other one few one few other"
-  sr_latn      | "sr-Latn" | "sr-Latn"   | "one few other"      | "other one few one few other"
+table Language | tag: Str     | family: Str | forms: Str           | chosen: Str {
+  en           | "en"         | "en"        | "one other"          | "other one other other other other"
+  en_gb        | "en-GB"      | "en"        | "one other"          | "other one other other other other"
+  en_au        | "en-AU"      | "en"        | "one other"          | "other one other other other other"
+  pl           | "pl"         | "pl"        | "one few many other" | "many one few many few other"
+  pt           | "pt"         | "pt"        | "one many other"     | "one one other other other one"
+  pt_pt        | "pt-PT"      | "pt"        | "one many other"     | "other one other other other other"
+  sr           | "sr"         | "sr"        | "one few other"      | "other one few one few other"
+  sr_latn      | "sr-Latn"    | "sr-Latn"   | "one few other"      | "other one few one few other"
+  zh_hans      | "zh-Hans"    | "zh-Hans"   | "other"              | "other other other other other other"
+  zh_cn        | "zh-Hans-CN" | "zh-Hans"   | "other"              | "other other other other other other"
+  zh_hant      | "zh-Hant"    | "zh-Hant"   | "other"              | "other other other other other other"
+  zh_tw        | "zh-Hant-TW" | "zh-Hant"   | "other"              | "other other other other other other"
+  zh_yue       | "zh-yue"     | "zh-yue"    | "other"              | "other other other other other other"
+}
+
+// The ways that a file or a request may write a tag.
+fn Language.spellings(self) -> List<Text> {
+  match self {
+    :zh_hans => [@tag, "zh"]
+    :zh_cn => [@tag, "zh-CN"]
+    :zh_tw => [@tag, "zh-TW", "ZH_tw"]
+    else => [@tag]
+  }
 }
 
 fn Language.with_parent(self) -> List<Language> {
@@ -153,7 +168,7 @@ fn arm(label: Str, pieces: [Piece], language: Language) -> Text {
   "{label} " + braced(spell(pieces, language))
 }
 
-fn wording_json(sections: [Section]) -> json.Writer {
+fn wording_json(edit rng: Rng, sections: [Section]) -> json.Writer {
   var wording = json.object()
   for section in sections {
     var members = json.object().put("terms", section.terms)
@@ -167,24 +182,28 @@ fn wording_json(sections: [Section]) -> json.Writer {
       members = members.object("messages", json.object().texts("key", texts))
     }
 
-    wording = wording.object(section.language.tag, members)
+    wording = wording.object(draw_tag(edit rng, section.language), members)
   }
 
   wording
 }
 
-fn tags(languages: [Language]) -> List<Text> { languages.map(language => language.tag) }
+fn draw_tag(edit rng: Rng, language: Language) -> Text { pick(edit rng, language.spellings()) }
 
-fn brand_json(brand: Brand) -> Text {
+fn draw_tags(edit rng: Rng, languages: [Language]) -> List<Text> {
+  languages.map(language => draw_tag(edit rng, language))
+}
+
+fn brand_json(edit rng: Rng, brand: Brand) -> Text {
   var fallbacks = json.object()
   for language, targets in brand.fallbacks {
-    fallbacks = fallbacks.texts(language.tag, tags(targets))
+    fallbacks = fallbacks.texts(draw_tag(edit rng, language), draw_tags(edit rng, targets))
   }
 
   json.object()
-    .texts("languages", tags(brand.languages))
+    .texts("languages", draw_tags(edit rng, brand.languages))
     .object("fallbacks", fallbacks)
-    .object("wording", wording_json(brand.sections))
+    .object("wording", wording_json(edit rng, brand.sections))
     .finish()
 }
 
@@ -344,11 +363,12 @@ fn compare(seed: u64) -> List<Text> {
   var rng = random.new(seed), common = List<Section>(), brands = Map<Text, Brand>()
   for language in Language.all { common.push(draw_section(edit rng, "shared", language)) }
   var loaded = Catalog.new(
-    loading.parse_shared(json.object().object("wording", wording_json(common)).finish())
+    loading.parse_shared(json.object().object("wording", wording_json(edit rng, common)).finish())
   )
   for name in ["ash", "elm"] {
     brands[name] = draw_brand(edit rng, name)
-    loaded.add_brand(name, loading.parse_brand(name, brand_json(brands[name]), loaded.common))
+    file = brand_json(edit rng, brands[name])
+    loaded.add_brand(name, loading.parse_brand(name, file, loaded.common))
   }
 
   var replies = List<Text>()
@@ -357,7 +377,7 @@ fn compare(seed: u64) -> List<Text> {
       question = draw_question(edit rng, reader)
       request = json.object()
         .text("brand", name)
-        .text("language", reader.tag)
+        .text("language", draw_tag(edit rng, reader))
         .text("key", "key")
         .put("values", question.values)
         .put("max_length", question.max_length)

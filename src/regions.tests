@@ -1,5 +1,6 @@
 // What readers in different regions get from brands that offer several varieties of a language.
 import json
+import random { Rng }
 import ./catalog { Catalog }
 import ./gaps
 import ./loading
@@ -32,8 +33,8 @@ const elm_file =
 
 const fir_file = `{"languages": ["en", "zh-TW"], "wording": {"zh-TW": {"terms": {"product": {"plain": "雲端硬碟"}}}}}`
 
-fn catalog_with(brand_file: Str) -> Catalog {
-  var made = Catalog.new(loading.parse_shared(shared_file))
+fn catalog_with(brand_file: Str, common_file: Str = shared_file) -> Catalog {
+  var made = Catalog.new(loading.parse_shared(common_file))
   made.add_brand("brand", loading.parse_brand("brand", brand_file, made.common))
   made
 }
@@ -81,4 +82,69 @@ test "a brand's term for Taiwan goes in a Traditional sentence, and not in a Sim
 test "a check spells the script out" {
   expect gaps.find(catalog_with(fir_file.replace("plain", "short")))
     == ["brand zh-Hant-TW: open needs @product.plain"]
+}
+
+table Chinese          | tag: Str     | script: Str {
+  plain                | "zh"         | "Simplified"
+  mainland             | "zh-CN"      | "Simplified"
+  singapore            | "zh-SG"      | "Simplified"
+  simplified_taiwan    | "zh-Hans-TW" | "Simplified"
+  traditional          | "zh-Hant"    | "Traditional"
+  taiwan               | "zh-TW"      | "Traditional"
+  hong_kong            | "zh-HK"      | "Traditional"
+  macao                | "zh-MO"      | "Traditional"
+  traditional_mainland | "zh-Hant-CN" | "Traditional"
+}
+
+// Each sentence and each term is the name of the script that it's filed under.
+fn draw_wording(edit rng: Rng, languages: [Chinese]) -> json.Writer {
+  var wording = json.object()
+  for language in languages {
+    var section = json.object().raw("numbers", `{"decimal": ".", "group": ","}`)
+    if rng.below(2) == 0 {
+      sentence = language.script + ` {@product.plain}`
+      section = section.object("messages", json.object().text("open", sentence))
+    }
+
+    if rng.below(2) == 0 {
+      term = json.object().text("plain", language.script)
+      section = section.object("terms", json.object().object("product", term))
+    }
+
+    wording = wording.object(language.tag, section)
+  }
+
+  wording
+}
+
+test "scripts are never mixed, and a reader only gets the other if the brand chose it" (seed: u64) {
+  var rng = random.new(seed), offered = copy Chinese.all[..]
+  rng.shuffle(edit offered)
+  offered.truncate(1 + rng.below(4))
+  source = try rng.choice(Chinese.all)
+  target = try rng.choice(offered)
+  common = json.object().object("wording", draw_wording(edit rng, Chinese.all))
+  brand = json.object()
+    .texts("languages", offered.map(language => language.tag))
+    .object("fallbacks", json.object().texts(source.tag, [target.tag]))
+    .object("wording", draw_wording(edit rng, offered))
+  catalog = catalog_with(brand.finish(), common.finish())
+
+  for reader in Chinese.all {
+    datagram = request(reader.tag, "open").put("id", 1).finish()
+    reply = json.parse(try protocol.answer(catalog, datagram))
+    if reply.at("status").text() == "refused" {
+      expect ["no_wording", "missing_term"].has(reply.at("reason").text())
+      continue
+    }
+
+    text = reply.at("text").text()
+    (sentence, term) = text.cut(' ')
+    expect term == sentence
+    is_reported = reply.at("fallbacks").list(item => item.text()).has("other_language")
+    expect (reader.tag, sentence, is_reported) == (reader.tag, sentence, sentence != reader.script)
+    expect sentence == reader.script
+      or sentence == offered[0].script
+      or (source.script == reader.script and sentence == target.script)
+  }
 }
