@@ -3,7 +3,8 @@ import json
 
 const max_tag_size = 100
 
-// `text` is always in the usual case and has hyphens, so that equal tags are spelled alike.
+// `text` is always in the usual case, has hyphens and spells out an implied script, so that equal
+// tags are spelled alike.
 pub type Tag { pub readonly text: Text }
 
 // Takes any case, and underscores for hyphens.
@@ -18,6 +19,7 @@ pub fn Tag.parse(text: Str) -> Tag? {
     subtags.push(in_usual_case(index, subtag, script_at))
   }
 
+  if implied_script(subtags) is some(script) { subtags.insert(1, script) }
   Tag { text: subtags.join("-") }
 }
 
@@ -48,6 +50,17 @@ fn find_script(subtags: [Str]) -> Size? {
   none
 }
 
+// Browsers name a Chinese reader's region, and leave the script to be understood. Four letters
+// after zh are a script already, and three are a language of their own, as in zh-yue.
+fn implied_script(subtags: [Text]) -> Text? {
+  match subtags {
+    ["zh", next, ..] if is_letters(next, 4) or is_letters(next, 3) => none
+    ["zh", "TW" | "HK" | "MO", ..] => "Hant"
+    ["zh", ..] => "Hans"
+    else => none
+  }
+}
+
 fn in_usual_case(index: Int, subtag: Str, script_at: Size?) -> Text {
   if index == script_at { return subtag[..1].upper_ascii() + subtag[1..] }
   if index > 0 and subtag.size == 2 { subtag.upper_ascii() } else { subtag }
@@ -67,7 +80,7 @@ fn Tag.root(self) -> Str {
 pub fn Tag.is_related(self, other: Tag) -> Bool { @root() == other.root() }
 
 // The tag and its parents, nearest first, as in pt-BR and then pt. A script is never dropped, since
-// someone who reads zh-Hant may not read whatever is filed under zh.
+// someone who reads sr-Latn may not read whatever is filed under sr.
 pub fn Tag.lineage(self) -> List<Tag> {
   claim result.first() == self
 
