@@ -105,6 +105,18 @@ pub fn Offer.route(self, wanted: Tag) -> List<Tag> {
   claim if @languages.has(wanted) { result.first() == wanted }
   claim result.has(@languages[0])
 
+  // The fallbacks of the reader's tag and of each parent are all on it. Nothing comes before them
+  // but that tag, a nearer one, or the fallbacks of those. So a tag's fallbacks come before its
+  // parents.
+  claim every index, tag in wanted.lineage() {
+    every target in @fallbacks_for(tag) { @comes_early(target, result, wanted.lineage()[..=index]) }
+  }
+
+  // The reader is only sent to an unrelated language by a fallback or the default.
+  claim every stop in result {
+    @is_named(stop, wanted.lineage()) or stop.is_related(wanted) or stop == @languages[0]
+  }
+
   lineage = wanted.lineage()
   own = lineage.filter(tag => @languages.has(tag))
   prove if @languages.has(wanted) { own.first() == wanted }
@@ -120,6 +132,22 @@ pub fn Offer.route(self, wanted: Tag) -> List<Tag> {
   }
 
   route
+}
+
+// Whether `target` is on the route, with nothing before it but `tags` and their fallbacks.
+spec fn Offer.comes_early(self, target: Tag, route: [Tag], tags: [Tag]) -> Bool {
+  any at, stop in route {
+    stop == target and every earlier in route[..at] { @is_named(earlier, tags) }
+  }
+}
+
+spec fn Offer.fallbacks_for(self, tag: Tag) -> [Tag] {
+  if @fallbacks.get(tag) is some(targets) { targets } else { [] }
+}
+
+// Whether `stop` is one of `tags`, or a fallback of one.
+spec fn Offer.is_named(self, stop: Tag, tags: [Tag]) -> Bool {
+  any tag in tags { stop == tag or @fallbacks_for(tag).has(stop) }
 }
 
 // Whether wording in `language` can serve any of the brand's readers.

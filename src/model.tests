@@ -10,20 +10,21 @@ import ./protocol
 const counts: List<Text> = ["0", "1", "2", "21", "1234", "1.5"]
 
 // `family` is the language with its script, and `chosen` has the plural form for each of `counts`.
-table Language | tag: Str     | family: Str | forms: Str           | chosen: Str {
-  en           | "en"         | "en"        | "one other"          | "other one other other other other"
-  en_gb        | "en-GB"      | "en"        | "one other"          | "other one other other other other"
-  en_au        | "en-AU"      | "en"        | "one other"          | "other one other other other other"
-  pl           | "pl"         | "pl"        | "one few many other" | "many one few many few other"
-  pt           | "pt"         | "pt"        | "one many other"     | "one one other other other one"
-  pt_pt        | "pt-PT"      | "pt"        | "one many other"     | "other one other other other other"
-  sr           | "sr"         | "sr"        | "one few other"      | "other one few one few other"
-  sr_latn      | "sr-Latn"    | "sr-Latn"   | "one few other"      | "other one few one few other"
-  zh_hans      | "zh-Hans"    | "zh-Hans"   | "other"              | "other other other other other other"
-  zh_cn        | "zh-Hans-CN" | "zh-Hans"   | "other"              | "other other other other other other"
-  zh_hant      | "zh-Hant"    | "zh-Hant"   | "other"              | "other other other other other other"
-  zh_tw        | "zh-Hant-TW" | "zh-Hant"   | "other"              | "other other other other other other"
-  zh_yue       | "zh-yue"     | "zh-yue"    | "other"              | "other other other other other other"
+table Language | tag: Str         | family: Str | forms: Str           | chosen: Str {
+  en           | "en"             | "en"        | "one other"          | "other one other other other other"
+  en_gb        | "en-GB"          | "en"        | "one other"          | "other one other other other other"
+  en_gb_oxford | "en-GB-oxendict" | "en"        | "one other"          | "other one other other other other"
+  en_au        | "en-AU"          | "en"        | "one other"          | "other one other other other other"
+  pl           | "pl"             | "pl"        | "one few many other" | "many one few many few other"
+  pt           | "pt"             | "pt"        | "one many other"     | "one one other other other one"
+  pt_pt        | "pt-PT"          | "pt"        | "one many other"     | "other one other other other other"
+  sr           | "sr"             | "sr"        | "one few other"      | "other one few one few other"
+  sr_latn      | "sr-Latn"        | "sr-Latn"   | "one few other"      | "other one few one few other"
+  zh_hans      | "zh-Hans"        | "zh-Hans"   | "other"              | "other other other other other other"
+  zh_cn        | "zh-Hans-CN"     | "zh-Hans"   | "other"              | "other other other other other other"
+  zh_hant      | "zh-Hant"        | "zh-Hant"   | "other"              | "other other other other other other"
+  zh_tw        | "zh-Hant-TW"     | "zh-Hant"   | "other"              | "other other other other other other"
+  zh_yue       | "zh-yue"         | "zh-yue"    | "other"              | "other other other other other other"
 }
 
 // The ways that a file or a request may write a tag.
@@ -36,8 +37,11 @@ fn Language.spellings(self) -> List<Text> {
   }
 }
 
-fn Language.with_parent(self) -> List<Language> {
-  [self] + Language.all.filter(other => other != self and other.tag == @family)
+fn Language.with_parents(self) -> List<Language> {
+  [self]
+    + Language.all
+      .filter(other => other.family == @family and @tag.starts_with("{other.tag}-"))
+      .sorted_by(other => -other.tag.size)
 }
 
 type Piece =
@@ -129,7 +133,7 @@ fn draw_brand(edit rng: Rng, name: Str) -> Brand {
       fallbacks[language] = [pick(edit rng, languages), pick(edit rng, languages)]
     }
 
-    if languages.any(offered => offered.with_parent().has(language)) and rng.below(4) > 0 {
+    if languages.any(offered => offered.with_parents().has(language)) and rng.below(4) > 0 {
       sections.push(draw_section(edit rng, name, language))
     }
   }
@@ -219,12 +223,13 @@ data Filled { text: Text = "", has_shared_term: Bool = false }
 data Refused { reason: Text, more: Text = "" }
 
 fn route(brand: Brand, reader: Language) -> List<Language> {
-  own = reader.with_parent().filter(language => brand.languages.has(language))
-  listed = reader.with_parent().flat_map(language => copy brand.fallbacks.get(language) else [])
-  own
-    + listed
-    + brand.languages.filter(other => other.family == reader.family)
-    + [brand.languages[0]]
+  var stops = List<Language>()
+  for language in reader.with_parents() {
+    if brand.languages.has(language) { stops.push(language) }
+    if brand.fallbacks.get(language) is some(listed) { stops += listed }
+  }
+
+  stops + brand.languages.filter(other => other.family == reader.family) + [brand.languages[0]]
 }
 
 fn Scope.term(self, name: Str, form: Str) -> Filled? {
@@ -290,7 +295,7 @@ fn message(common: [Section], brand: Brand, question: Question) -> Text fails Re
   var has_passed_over = false
   for stop in route(brand, question.reader) {
     sections = [brand.sections[..], common].flat_map(book => {
-      stop.with_parent().flat_map(language => book.filter(section => section.language == language))
+      stop.with_parents().flat_map(language => book.filter(section => section.language == language))
     })
 
     for section in sections.filter(each => not each.versions.is_empty()) {
