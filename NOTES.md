@@ -1,7 +1,6 @@
 # Notes
 
 ## Open questions about the spec
-- **Should a brand's `fallbacks` come before the reader's parent language?** They come after. So `{"en-AU": ["en-GB"]}` does nothing for a key that `en` has, if the brand offers `en` too.
 - **Should `id` be required, or a reply name its brand?** Neither is so. A caller that asks again without an `id` can get two replies, and take the second for its next request's, which may be for another brand.
 - **Who may ask for a brand's wording?** The spec names no callers but the agency's own services, so any caller that the server answers may ask for any brand. If a brand's own staff are ever to call it, each brand needs a credential.
 - **What is the space measured in?** Characters as a reader counts them (grapheme clusters), and not bytes, columns or pixels. A value isn't screened, so it may have line breaks, direction marks or thousands of accents on one letter.
@@ -21,11 +20,12 @@
 6. A message is finished: no placeholder is left in it, and a caller's value is never read as wording.
 7. Only this machine, which is 127.0.0.0/8 and ::1, and the networks given to `--allow` are answered. A 6to4 or NAT64 address with 127.0.0.1 inside it isn't this machine.
 8. A Chinese reader gets the other script only through the brand's `fallbacks` or its default, and the reply then says `other_language`. A sentence in one script never takes a term filed under the other.
+9. A tag's fallbacks come before its parents on the route.
 
 ## Other rules
 - A language tag may be in any case, with `_` for `-`, and of up to 100 bytes as it's written. Brand names, keys and the names of values are compared exactly.
 - A tag's script is never dropped, so `sr-Latn` doesn't reach `sr` unless the brand's `fallbacks` say so. A script only counts if it comes straight after the language, so `zh-CN-Hant` is Simplified.
-- A fallback's own `fallbacks` aren't followed, and a fallback has to be one of the brand's languages.
+- A fallback's own `fallbacks` aren't followed, and a fallback has to be one of the brand's languages. A parent that's listed as a fallback is tried where it's listed.
 - A language that the brand doesn't offer is never used, even if there's shared wording in it. Wording in a brand's file that none of its languages could reach is a mistake.
 - Any mistake in any file, including an unknown member, stops the server from starting. A missing term isn't a mistake. Files in brands/ that don't end in `.json` are ignored.
 - A form of a term can't be blank, and nor can a version, whichever mix of its arms is taken. An arm may be empty if there's other text beside it, as in `file{n, plural, one {} other {s}}`.

@@ -118,20 +118,30 @@ pub fn Offer.route(self, wanted: Tag) -> List<Tag> {
   }
 
   lineage = wanted.lineage()
-  own = lineage.filter(tag => @languages.has(tag))
-  prove if @languages.has(wanted) { own.first() == wanted }
-  configured = lineage.flat_map(tag => copy @fallbacks.get(tag) else [])
-  related = @languages.filter(tag => tag.is_related(wanted))
-
   var route = List<Tag>()
-  stops = own + configured + related + [@languages[0]]
-  for at, tag in stops {
-    invariant route.first() == stops[..at].first()
+  for index, tag in lineage {
+    invariant every stop in route { @languages.has(stop) and @is_named(stop, lineage[..index]) }
+    invariant if index > 0 and @languages.has(wanted) { route.first() == wanted }
+    invariant every done in 0..index {
+      every target in @fallbacks_for(lineage[done]) {
+        @comes_early(target, route, lineage[..=done])
+      }
+    }
 
-    route.push_unique(tag)
+    if @languages.has(tag) { route.push_unique(tag) }
+    if @fallbacks.get(tag) is some(targets) { add_stops(edit route, targets) }
   }
 
+  add_stops(edit route, @languages.filter(tag => tag.is_related(wanted)) + [@languages[0]])
   route
+}
+
+fn add_stops(edit route: List<Tag>, tags: [Tag]) {
+  claim route.size >= (old route).size and route[..(old route).size] == old route
+  claim every tag in tags { route.has(tag) }
+  claim every stop in route { (old route).has(stop) or tags.has(stop) }
+
+  for tag in tags { route.push_unique(tag) }
 }
 
 // Whether `target` is on the route, with nothing before it but `tags` and their fallbacks.
