@@ -127,6 +127,17 @@ test "an id comes back with every kind of reply" {
   expect ask(`"id": ` + id + ", " + more).starts_with(`{"id":` + id + `,"status":`)
 }
 
+test "a request with no id is refused, and gets no wording" {
+  expect ask(`"values": {"name": "Ola"}` + each("", `, "id": null`))
+    == `{"status":"refused","reason":"bad_request","detail":"\"id\": is needed"}`
+}
+
+test "zero and an empty string are ids" {
+  id = each("0", `""`)
+  expect ask(`"values": {"name": "Ola"}, "id": ` + id)
+    .starts_with(`{"id":` + id + `,"status":"ok","text":"Hello, Ola"`)
+}
+
 test "an id may have 200 bytes" {
   expect ask(`"id": ` + "1".repeat(200)).starts_with(`{"id":` + "1".repeat(200) + ",")
 }
