@@ -213,7 +213,8 @@ fn brand_json(edit rng: Rng, brand: Brand) -> Text {
 
 // The model
 
-data Question { reader: Language, values: Map<Text, Text>, max_length: Int }
+// `id` is written as JSON.
+data Question { id: Text?, reader: Language, values: Map<Text, Text>, max_length: Int }
 
 // `sections` are those of one stop on the route, best first, and `language` is the wording's.
 data Scope { sections: List<Section>, language: Language, values: Map<Text, Text> }
@@ -344,11 +345,17 @@ fn fitted(section: Section, scope: Scope, question: Question, has_passed_over: B
 }
 
 fn model_reply(common: [Section], brand: Brand, question: Question) -> Text {
-  members = message(common, brand, question) catch refused {
-    return braced(`"status":"refused","reason":` + json.quote(refused.reason) + refused.more)
+  id = question.id else "null"
+  if id == "null" {
+    return `{"status":"refused","reason":"bad_request","detail":"\"id\": is needed"}`
   }
 
-  braced(`"status":"ok",` + members)
+  start = `"id":` + id + `,"status":`
+  members = message(common, brand, question) catch refused {
+    return braced(start + `"refused","reason":` + json.quote(refused.reason) + refused.more)
+  }
+
+  braced(start + `"ok",` + members)
 }
 
 // The comparison
@@ -360,7 +367,19 @@ fn draw_question(edit rng: Rng, reader: Language) -> Question {
     values["v"] = pick<Text>(edit rng, ["1", "", `{n}"#`, "ż".repeat(40)])
   }
 
-  Question { reader, values, max_length: pick(edit rng, [rng.below(30), rng.below(80), 10_000]) }
+  id: Text? = match rng.below(30) {
+    0 => none
+    1 => "null"
+    2..=15 => "{rng.below(100)}"
+    else => json.quote("#".repeat(rng.below(4)))
+  }
+
+  Question {
+    id,
+    reader,
+    values,
+    max_length: pick(edit rng, [rng.below(30), rng.below(80), 10_000]),
+  }
 }
 
 // Returns the replies, once they've all matched. The model is only ever shown the brand that asks.
@@ -380,7 +399,8 @@ fn compare(seed: u64) -> List<Text> {
   for name, brand in brands {
     for reader in Language.all {
       question = draw_question(edit rng, reader)
-      request = json.object()
+      start = if question.id is some(id) { json.object().raw("id", id) } else { json.object() }
+      request = start
         .text("brand", name)
         .text("language", draw_tag(edit rng, reader))
         .text("key", "key")
@@ -407,7 +427,7 @@ test "the catalogs that are drawn lead to every fallback and refusal" {
     expect replies.any(reply => reply.cut_text(`"fallbacks"`).1?.contains(fallback) == true)
   }
 
-  for reason in "too_long no_wording missing_term missing_value not_a_number".words() {
+  for reason in "too_long no_wording missing_term missing_value not_a_number bad_request".words() {
     expect replies.any(reply => reply.contains(`"reason":"` + reason))
   }
 }

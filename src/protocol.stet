@@ -61,6 +61,12 @@ fn within_datagram(id: json.RawJson?, take reply: Text) -> Text {
 // Returns none for a datagram that isn't a JSON object, or that has a status, as every reply does.
 // Two servers that answered each other's refusals would never stop.
 fn read_datagram(datagram: [u8]) -> Incoming? {
+  // Only a request can be given wording, and it always has the id that was sent.
+  claim if result is some(:request(id, _)) {
+    sent = json.parse(datagram)
+    sent.root().at("id").has_value() and id == sent.root().at("id").raw()
+  }
+
   document = json.parse(datagram) catch _ { return none }
   root = document.root()
   if root.as_object() is none or root.get("status") is not none { return none }

@@ -138,6 +138,19 @@ test "zero and an empty string are ids" {
     .starts_with(`{"id":` + id + `,"status":"ok","text":"Hello, Ola"`)
 }
 
+test "whatever is sent as the id, a reply has wording just if it repeats it" (id: json.Sample?) {
+  members = if id is some(given) { `, "id": ` + json.encode_deep(given.tree()) } else { "" }
+  sent = json.parse(`{"values": {}` + members + `}`)
+  reply = json.parse(ask(`"values": {"name": "Ola"}` + members))
+  if sent.at("id").value() is :text(text) | :number(text) and text.size <= 200 {
+    expect reply.at("id").equals(sent.at("id")) and reply.at("text").text() == "Hello, Ola"
+  } else {
+    expect reply.root().get("id") is none and reply.root().get("text") is none
+    expect reply.at("reason").text() == "bad_request"
+    expect reply.at("detail").text().starts_with(`"id": `)
+  }
+}
+
 test "an id may have 200 bytes" {
   expect ask(`"id": ` + "1".repeat(200)).starts_with(`{"id":` + "1".repeat(200) + ",")
 }
