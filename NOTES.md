@@ -1,7 +1,6 @@
 # Notes
 
 ## Open questions about the spec
-- **Should `id` be required, or a reply name its brand?** Neither is so. A caller that asks again without an `id` can get two replies, and take the second for its next request's, which may be for another brand.
 - **Who may ask for a brand's wording?** The spec names no callers but the agency's own services, so any caller that the server answers may ask for any brand. If a brand's own staff are ever to call it, each brand needs a credential.
 - **What is the space measured in?** Characters as a reader counts them (grapheme clusters), and not bytes, columns or pixels. A value isn't screened, so it may have line breaks, direction marks or thousands of accents on one letter.
 - **Which wins, the reader's language or the brand's voice?** The language. Shared Polish wording is used before the brand's own English, and the reply says so.
@@ -21,6 +20,7 @@
 7. Only this machine, which is 127.0.0.0/8 and ::1, and the networks given to `--allow` are answered. A 6to4 or NAT64 address with 127.0.0.1 inside it isn't this machine.
 8. A Chinese reader gets the other script only through the brand's `fallbacks` or its default, and the reply then says `other_language`. A sentence in one script never takes a term filed under the other.
 9. A tag's fallbacks come before its parents on the route.
+10. Every reply that has wording repeats its request's id.
 
 ## Other rules
 - A language tag may be in any case, with `_` for `-`, and of up to 100 bytes as it's written. Brand names, keys and the names of values are compared exactly.

@@ -41,12 +41,13 @@ fn send(client: Str, datagram: Str) -> Text {
 }
 
 fn request(brand: Str, key: Str) -> Text {
-  `{"brand":"` + brand + `","language":"en","max_length":20,"key":"` + key + `"}`
+  `{"id":1,"brand":"` + brand + `","language":"en","max_length":20,"key":"` + key + `"}`
 }
 
-const acme_hello = `{"status":"ok","text":"Howdy","language":"en","fallbacks":[]}`
+const acme_hello = `{"id":1,"status":"ok","text":"Howdy","language":"en","fallbacks":[]}`
 
-const shared_hello = `{"status":"ok","text":"Hello","language":"en","fallbacks":["shared_wording"]}`
+const shared_hello =
+  `{"id":1,"status":"ok","text":"Hello","language":"en","fallbacks":["shared_wording"]}`
 
 test "a brand gets its own wording, or else the shared one" {
   with_server(() => {
@@ -58,14 +59,14 @@ test "a brand gets its own wording, or else the shared one" {
 test "another brand's key is refused just as one that nobody has" {
   with_server(() => {
     expect send("a", request("birch", each("launch", "nothing")))
-      == `{"status":"refused","reason":"no_wording"}`
+      == `{"id":1,"status":"refused","reason":"no_wording"}`
   })
 }
 
 test "only a JSON file in brands/ is a brand" {
   with_server(() => {
     expect send("a", request(each("README", "../shared", "Acme", ""), "hello"))
-      == `{"status":"refused","reason":"unknown_brand"}`
+      == `{"id":1,"status":"refused","reason":"unknown_brand"}`
   })
 }
 

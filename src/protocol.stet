@@ -11,7 +11,7 @@ pub const max_reply_size = 65_507
 // An id has a limit so that there's always room to send it back with a refusal.
 const max_id_size = 200
 
-type Incoming = request(id: json.RawJson?, Request) | invalid(id: json.RawJson?, detail: Text)
+type Incoming = request(id: json.RawJson, Request) | invalid(id: json.RawJson?, detail: Text)
 
 // Returns none if the datagram gets no reply.
 pub fn answer(catalog: Catalog, datagram: [u8]) -> Text? {
@@ -45,7 +45,7 @@ pub proof fn other_brands_make_no_difference(a: Catalog, b: Catalog, datagram: [
   claim answer(a, datagram) == answer(b, datagram)
 }
 
-fn answer_request(catalog: Catalog, id: json.RawJson?, request: Request) -> Text {
+fn answer_request(catalog: Catalog, id: json.RawJson, request: Request) -> Text {
   brand = catalog.brand(request.brand) else return refusal_reply(id, :unknown_brand)
   message = compose(catalog.common, brand, request) catch refusal {
     return refusal_reply(id, refusal)
@@ -76,9 +76,11 @@ fn read_datagram(datagram: [u8]) -> Incoming? {
   :request(id, request)
 }
 
-fn read_id(node: json.Node) -> json.RawJson? {
-  if not node.has_value() { return none }
+// A reply doesn't name its brand, so its id is all that tells a late one from the one that's
+// awaited.
+fn read_id(node: json.Node) -> json.RawJson {
   match node.value() {
+    :missing | :null => fail node.error("is needed")
     :text(text) | :number(text) if text.size <= max_id_size => node.raw()
     else => fail node.error("must be a string or a number of at most {max_id_size} bytes")
   }
@@ -114,7 +116,7 @@ fn begin_reply(id: json.RawJson?, status: Str) -> json.Writer {
   reply.text("status", status)
 }
 
-fn message_reply(id: json.RawJson?, message: Message) -> Text {
+fn message_reply(id: json.RawJson, message: Message) -> Text {
   begin_reply(id, "ok")
     .text("text", message.text)
     .text("language", message.language.text)
@@ -126,7 +128,7 @@ fn refused(id: json.RawJson?, reason: Str) -> json.Writer {
   begin_reply(id, "refused").text("reason", reason)
 }
 
-fn refusal_reply(id: json.RawJson?, refusal: Refusal) -> Text {
+fn refusal_reply(id: json.RawJson, refusal: Refusal) -> Text {
   reply = match refusal {
     :unknown_brand => refused(id, "unknown_brand")
     :no_wording => refused(id, "no_wording")

@@ -13,9 +13,11 @@ fn small_catalog() -> Catalog {
   made
 }
 
-// `more` is the rest of the request's members.
-fn ask(more: Str, key: Str = "hello", max_length: Str = "100000") -> Text {
-  request = `{"brand": "acme", "language": "en", "key": "`
+// `more` is the rest of the request's members, and `id` is written as JSON.
+fn ask(more: Str, key: Str = "hello", max_length: Str = "100000", id: Text? = "1") -> Text {
+  start = if id is some(given) { `{"id": ` + given + ", " } else { `{` }
+  request = start
+    + `"brand": "acme", "language": "en", "key": "`
     + key
     + `", "max_length": `
     + max_length
@@ -47,6 +49,7 @@ fn ask_own(
   var made = small_catalog()
   made.add_brand("Elm", loading.parse_brand("Elm", file.finish(), made.common))
   request = json.object()
+    .put("id", 1)
     .text("brand", brand)
     .text("language", "en")
     .text("key", key)
@@ -65,11 +68,11 @@ fn expect_arrives_whole(text: Str) {
   reply =
     ask_own(section, "key", json.object().text("value", text), max_length: Int(u32.max_value()))
   quoted = json.quote("{text}|{form}|{text}|{text}")
-  whole = `{"status":"ok","text":` + quoted + `,"language":"en","fallbacks":[]}`
+  whole = `{"id":1,"status":"ok","text":` + quoted + `,"language":"en","fallbacks":[]}`
   if whole.size <= 65_507 {
     expect reply == whole
   } else {
-    expect reply == `{"status":"refused","reason":"reply_too_large"}`
+    expect reply == `{"id":1,"status":"refused","reason":"reply_too_large"}`
   }
 }
 
@@ -107,13 +110,14 @@ test "each of many approved versions can be used" {
 
 test "a refusal names the value that's missing, or isn't a number" {
   expect ask(`"values": {"size": "big"}`, "size")
-    == `{"status":"refused","reason":"not_a_number","value":"size"}`
-  expect ask(`"values": {}`) == `{"status":"refused","reason":"missing_value","value":"name"}`
+    == `{"id":1,"status":"refused","reason":"not_a_number","value":"size"}`
+  expect ask(`"values": {}`)
+    == `{"id":1,"status":"refused","reason":"missing_value","value":"name"}`
 }
 
 test "a message that's too long is refused with the space that it needs" {
   expect ask(`"values": {"name": "Ola"}`, max_length: each("0", "9"))
-    == `{"status":"refused","reason":"too_long","shortest":10}`
+    == `{"id":1,"status":"refused","reason":"too_long","shortest":10}`
 }
 
 test "the space has to be a count" {
@@ -124,26 +128,28 @@ test "the space has to be a count" {
 test "an id comes back with every kind of reply" {
   id = each("7", `"a-1"`, "12345678901234567890123")
   more = each(`"values": {"name": "Ola"}`, `"values": {}`, `"valeus": {}`)
-  expect ask(`"id": ` + id + ", " + more).starts_with(`{"id":` + id + `,"status":`)
+  expect ask(more, id: id).starts_with(`{"id":` + id + `,"status":`)
 }
 
 test "a request with no id is refused, and gets no wording" {
-  expect ask(`"values": {"name": "Ola"}` + each("", `, "id": null`))
+  expect ask(`"values": {"name": "Ola"}`, id: each(none, some("null")))
     == `{"status":"refused","reason":"bad_request","detail":"\"id\": is needed"}`
 }
 
 test "zero and an empty string are ids" {
   id = each("0", `""`)
-  expect ask(`"values": {"name": "Ola"}, "id": ` + id)
+  expect ask(`"values": {"name": "Ola"}`, id: id)
     .starts_with(`{"id":` + id + `,"status":"ok","text":"Hello, Ola"`)
 }
 
-test "whatever is sent as the id, a reply has wording just if it repeats it" (id: json.Sample?) {
-  members = if id is some(given) { `, "id": ` + json.encode_deep(given.tree()) } else { "" }
-  sent = json.parse(`{"values": {}` + members + `}`)
-  reply = json.parse(ask(`"values": {"name": "Ola"}` + members))
-  if sent.at("id").value() is :text(text) | :number(text) and text.size <= 200 {
-    expect reply.at("id").equals(sent.at("id")) and reply.at("text").text() == "Hello, Ola"
+test "whatever is sent as the id, a reply has wording just if it repeats it" (
+  sample: json.Sample?,
+) {
+  id = sample.map(given => json.encode_deep(given.tree()))
+  sent = json.parse(id else "null")
+  reply = json.parse(ask(`"values": {"name": "Ola"}`, id: id))
+  if sent.root().value() is :text(text) | :number(text) and text.size <= 200 {
+    expect reply.at("id").equals(sent.root()) and reply.at("text").text() == "Hello, Ola"
   } else {
     expect reply.root().get("id") is none and reply.root().get("text") is none
     expect reply.at("reason").text() == "bad_request"
@@ -152,19 +158,19 @@ test "whatever is sent as the id, a reply has wording just if it repeats it" (id
 }
 
 test "an id may have 200 bytes" {
-  expect ask(`"id": ` + "1".repeat(200)).starts_with(`{"id":` + "1".repeat(200) + ",")
+  expect ask(`"values": {}`, id: "1".repeat(200)).starts_with(`{"id":` + "1".repeat(200) + ",")
 }
 
 test "a string's quotes don't count toward an id's 200 bytes" {
   id = json.quote("x".repeat(200))
-  expect ask(`"id": ` + id).starts_with(`{"id":` + id + ",")
+  expect ask(`"values": {}`, id: id).starts_with(`{"id":` + id + ",")
 }
 
 test "any string comes back as the id just if it has at most 200 bytes" (text: Text) {
   size = each(199, 200, 201)
   start = text.first_bytes(size)
   id = start + each("x", `"`, "\u{0}").repeat(size - start.size)
-  reply = ask(`"values": {"name": "Ola"}, "id": ` + json.quote(id))
+  reply = ask(`"values": {"name": "Ola"}`, id: json.quote(id))
   if size <= 200 {
     expect (member(reply, "id"), member(reply, "text")) == (id, "Hello, Ola")
   } else {
@@ -173,7 +179,7 @@ test "any string comes back as the id just if it has at most 200 bytes" (text: T
 }
 
 test "an id that couldn't be sent back is refused" {
-  expect ask(`"id": ` + each("[1]", "1".repeat(201)))
+  expect ask(`"values": {}`, id: each("[1]", "1".repeat(201)))
     .starts_with(`{"status":"refused","reason":"bad_request"`)
 }
 
@@ -182,7 +188,7 @@ test "a reply that's too large for a datagram is refused whole" {
   room = max_reply_size - ask(`"values": {"name": ""}`).size
   expect ask(`"values": {"name": "` + "x".repeat(room) + `"}`).size == max_reply_size
   expect ask(`"values": {"name": "` + "x".repeat(room + 1) + `"}`)
-    == `{"status":"refused","reason":"reply_too_large"}`
+    == `{"id":1,"status":"refused","reason":"reply_too_large"}`
 }
 
 test "a reply is never answered" (members: json.Sample) {
@@ -213,10 +219,10 @@ test "the examples in the README" {
   )
     == `{"id":1,"status":"ok","text":"Przeniesiono 2 pliki do Niszczarki","language":"pl","fallbacks":["shared_wording"]}`
   expect ask_example(
-    `{"brand":"oak","language":"pl-PL","key":"files.moved","values":{"count":5},"max_length":25}`
+    `{"id":2,"brand":"oak","language":"pl-PL","key":"files.moved","values":{"count":5},"max_length":25}`
   )
-    == `{"status":"ok","text":"Przeniesiono 5 plików","language":"pl","fallbacks":["related_language","shared_wording","shorter_version"]}`
+    == `{"id":2,"status":"ok","text":"Przeniesiono 5 plików","language":"pl","fallbacks":["related_language","shared_wording","shorter_version"]}`
   expect ask_example(
-    `{"brand":"oak","language":"pl","key":"trial.left","values":{"days":22},"max_length":5}`
-  ) == `{"status":"refused","reason":"too_long","shortest":12}`
+    `{"id":3,"brand":"oak","language":"pl","key":"trial.left","values":{"days":22},"max_length":5}`
+  ) == `{"id":3,"status":"refused","reason":"too_long","shortest":12}`
 }

@@ -35,6 +35,7 @@ fn brand_file(brand: Int) -> Text {
 
 fn request(brand: Int, key: Str, name: Str, value: Str, max_length: Int) -> Text {
   json.object()
+    .text("id", "{brand}/{key}")
     .text("brand", "brand{brand}")
     .text("language", "pl")
     .text("key", key)
@@ -53,7 +54,8 @@ fn expect_member(socket: net.Socket, datagram: Str, name: Str, expected: Str) {
   var reply = List<u8>()
   received = tasks.limit_waits(20s, () => Udp.receive(socket, edit reply, largest_datagram))
   if received is not :ok(_, _) { panic("no reply came") }
-  if json.parse(reply).at(name).as_text() != expected {
+  (sent, got) = (json.parse(datagram), json.parse(reply))
+  if got.at(name).as_text() != expected or not got.at("id").equals(sent.at("id")) {
     Log.line("{datagram.first_bytes(200)} got {reply.utf8_lossy().first_bytes(200)}")
     panic("a reply was wrong")
   }
@@ -74,7 +76,7 @@ fn send_largest(port: net.Port) {
   expect_member(socket, request(0, "echo", "text", text, 200_000), "reason", "reply_too_large")
   expect_member(socket, request(0, "echo", "text", text, 1), "reason", "too_long")
 
-  nested = `{"values":` + "[".repeat(32_000) + "]".repeat(32_000) + `}`
+  nested = `{"id":1,"values":` + "[".repeat(32_000) + "]".repeat(32_000) + `}`
   expect_member(socket, nested, "reason", "bad_request")
 }
 
