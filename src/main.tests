@@ -110,8 +110,9 @@ fn ask_from(machine: TestHost) -> Text {
   })
 }
 
-test "another machine only gets a reply if its network is listed" {
-  with_server(listen: "0.0.0.0:8090", allow: ["192.0.2.0/24", "10.0.0.2/32"], scenario: () => {
+test "another machine only gets a reply if its network is listed, first or last" {
+  networks: List<Str> = ["10.0.0.2/32", "192.0.2.0/24"]
+  with_server(listen: "0.0.0.0:8090", allow: each(networks, networks.reversed()), scenario: () => {
     (listed, stranger) = (host("listed"), host("stranger"))
     expect (listed.address(), stranger.address()) == ("10.0.0.2", "10.0.0.3")
     expect ask_from(stranger) == ""
