@@ -17,7 +17,7 @@
 4. A brand's term appears in the grammatical form that the sentence asks for, in that sentence's language. No other form stands in for it.
 5. The reply names every fallback that was used, and none that wasn't.
 6. A message is finished: no placeholder is left in it, and a caller's value is never read as wording.
-7. Only this machine, which is 127.0.0.0/8 and ::1, and the networks given to `--allow` are answered. A 6to4 or NAT64 address with 127.0.0.1 inside it isn't this machine.
+7. Only this machine, which is 127.0.0.0/8 and ::1, and the networks given to `--allow` are answered, and every one of those is. A 6to4 or NAT64 address with 127.0.0.1 inside it isn't this machine.
 8. A Chinese reader gets the other script only through the brand's `fallbacks` or its default, and the reply then says `other_language`. A sentence in one script never takes a term filed under the other.
 9. A tag's fallbacks come before its parents on the route.
 10. Every reply that has wording repeats its request's id.

@@ -33,6 +33,11 @@ claim before Udp.reply(_, to, _) {
   }
 }
 
+// Each datagram is handled with all of those networks, so that none of them is left out.
+claim before handle_datagram(_, _, networks, _) {
+  any cli.read<Options>(_, _, _, _, _) returned options { networks == options.allow }
+}
+
 claim never uses network except [net.listen_udp, Udp.receive, Udp.reply]
 
 // This machine is 127.0.0.0/8, which may be mapped into IPv6, and ::1.
