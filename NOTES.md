@@ -1,14 +1,7 @@
 # Notes
 
 ## Open questions about the spec
-- **Who may ask for a brand's wording?** The spec names no callers but the agency's own services, so any caller that the server answers may ask for any brand. If a brand's own staff are ever to call it, each brand needs a credential.
-- **What is the space measured in?** Characters as a reader counts them (grapheme clusters), and not bytes, columns or pixels. A value isn't screened, so it may have line breaks, direction marks or thousands of accents on one letter.
-- **Which wins, the reader's language or the brand's voice?** The language. Shared Polish wording is used before the brand's own English, and the reply says so.
-- **May another language stand in for a message that's too long?** No. Only the shorter versions that are listed with the selected wording count as approved.
-- **May a form of a term be blank on purpose,** such as an article that one brand has no need of? No, since it can't be told from one that isn't translated yet. A message can `select` on a fact about the term instead.
-- **Should an empty arm inside a sentence be a mistake too?** It's allowed, for endings such as `file{n, plural, one {} other {s}}`. So an untranslated arm in `Moved {n, plural, one {# file} other {}} to Trash` loads, and gives "Moved  to Trash".
-- **Should `--check` warn of wording that's allowed but looks mistaken?** It doesn't. A gender spelled `Feminine` takes the arm for `other`, a `{placeholder}` inside a term is shown as it is, and so is a `#` outside a plural.
-- **Should a count of `2.0` read as 2?** It doesn't, so a caller that keeps counts as floats gets "2,0 pliku" in Polish. One that writes `1e-07` is refused.
+None.
 
 ## Rules that must always hold
 1. One brand's private wording never appears in another's message, and no reply to one brand depends on another's file.
@@ -23,16 +16,23 @@
 10. Every reply that has wording repeats its request's id.
 
 ## Other rules
+- There are no credentials. Any caller that the server answers may ask for any brand.
+- Space is measured in characters as a reader counts them (grapheme clusters), and not in bytes, columns or pixels.
+- A value isn't screened, so it may have line breaks, direction marks or thousands of accents on one letter.
+- The reader's language comes before the brand's voice. Shared Polish wording is used before the brand's own English, and the reply says so.
+- Another language never stands in for a message that's too long. Only the shorter versions that are listed with the selected wording count as approved.
 - A language tag may be in any case, with `_` for `-`, and of up to 100 bytes as it's written. Brand names, keys and the names of values are compared exactly.
 - A tag's script is never dropped, so `sr-Latn` doesn't reach `sr` unless the brand's `fallbacks` say so. A script only counts if it comes straight after the language, so `zh-CN-Hant` is Simplified.
 - A fallback's own `fallbacks` aren't followed, and a fallback has to be one of the brand's languages. A parent that's listed as a fallback is tried where it's listed.
 - A language that the brand doesn't offer is never used, even if there's shared wording in it. Wording in a brand's file that none of its languages could reach is a mistake.
 - Any mistake in any file, including an unknown member, stops the server from starting. A missing term isn't a mistake. Files in brands/ that don't end in `.json` are ignored.
-- A form of a term can't be blank, and nor can a version, whichever mix of its arms is taken. An arm may be empty if there's other text beside it, as in `file{n, plural, one {} other {s}}`.
+- A form of a term can't be blank, even on purpose, since it couldn't be told from one that isn't translated yet. A message can `select` on a fact about the term instead.
+- A version can't be blank, whichever mix of its arms is taken. An arm may be empty if there's other text beside it, as in `file{n, plural, one {} other {s}}`. So `Moved {n, plural, one {# file} other {}} to Trash` loads, and gives "Moved  to Trash".
+- `--check` doesn't warn of wording that's allowed. A gender spelled `Feminine` takes the arm for `other`, a `{placeholder}` inside a term is shown as it is, and so is a `#` outside a plural.
 - All of a term's forms come from one place. A gap in the brand's term isn't filled from the shared one.
 - A version needs the terms in all of its arms, whatever the values. If the full version lacks one, the whole wording is passed over.
 - Every version that has its terms is filled in, so a value that only a shorter version uses is needed even when the full one fits. Extra values are ignored.
-- A number is plain decimal digits, as a JSON number or a string, with no exponent. Each side of its point is under 10^18, and it has at most 18 places. It's never rounded, so `1.0` gives "1.0 files", though it matches `=1`.
+- A number is plain decimal digits, as a JSON number or a string, with no exponent, so `1e-07` is refused. Each side of its point is under 10^18, and it has at most 18 places. It's read as it was written and never rounded, so `2.0` gives "2,0 pliku" in Polish, though it matches `=2`.
 - Numbers are written in ASCII digits, grouped in threes. There are no ordinals or dates, so a caller sends those as text.
 - An `=` label is a mistake in a select, and so is an exact count that's too large to be a number.
 - A link that leads out of the catalog's folder stops the server from starting.
