@@ -1,7 +1,7 @@
 # Notes
 
 ## Open questions about the spec
-None.
+- Should a message that would get `reply_too_large` alone spoil its screen? An entry is what its message would get alone, but `reply_too_large` is a refusal of the whole request. For now the whole screen is refused, so no entry ever has that reason.
 
 ## Rules that must always hold
 1. One brand's private wording never appears in another's message, and no reply to one brand depends on another's file.
@@ -11,9 +11,13 @@ None.
 5. The reply names every fallback that was used, and none that wasn't.
 6. A message is finished: no placeholder is left in it, and a caller's value is never read as wording.
 7. Only this machine, which is 127.0.0.0/8 and ::1, and the networks given to `--allow` are answered, and every one of those is. A 6to4 or NAT64 address with 127.0.0.1 inside it isn't this machine.
-8. A Chinese reader gets the other script only through the brand's `fallbacks` or its default, and the reply then says `other_language`. A sentence in one script never takes a term filed under the other.
-9. A tag's fallbacks come before its parents on the route.
+8. A Chinese reader gets the other script only by listing it, or through the brand's `fallbacks` or its default, and the reply then says `other_language`. A sentence in one script never takes a term filed under the other.
+9. A tag's fallbacks come before its parents on the route, unless an earlier tag in the reader's list has already put a parent there.
 10. Every reply that has wording repeats its request's id.
+11. A screen that's asked for in one language never mixes languages or scripts.
+12. On any other screen, each entry is just what its message would get alone, whatever else is on the screen.
+13. A screen's reply has an entry for every message, in order, or has none.
+14. Every rule for a message holds for an entry.
 
 ## Other rules
 - There are no credentials. Any caller that the server answers may ask for any brand.
@@ -36,4 +40,6 @@ None.
 - Numbers are written in ASCII digits, grouped in threes. There are no ordinals or dates, so a caller sends those as text.
 - An `=` label is a mistake in a select, and so is an exact count that's too large to be a number.
 - A link that leads out of the catalog's folder stops the server from starting.
+- A screen in one language names `screen_language` whenever an earlier stop has the key, even if both stops draw on the same parent and the text comes out the same.
+- `values` may be `null`, in a request or in a screen's message, which is the same as leaving it out. `one_language` can't be `null`, and nor can a `key` or a `max_length` stand beside `messages` as `null`.
 - A request with an unknown member is refused. One that repeats a name isn't taken for JSON, and gets no reply.
