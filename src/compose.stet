@@ -3,13 +3,19 @@
 import json { Json }
 import unicode
 import ./catalog { Book, Brand, Source, Version, Wording, find_term }
-import ./language { Tag }
+import ./language { Preferences, Tag }
 import ./render {
   BadValue, Context, Rendered, Values, has_problem, is_finished, render, uses_shared_term,
   whole_text,
 }
 
-pub data Request { brand: Text, language: Tag, key: Text, values: Values, max_length: Size }
+pub data Request {
+  brand: Text,
+  languages: Preferences,
+  key: Text,
+  values: Values,
+  max_length: Size,
+}
 
 pub type Fallback =
   | related_language  // another variety of the reader's language, such as pt for pt-BR
@@ -45,7 +51,7 @@ pub fn compose(common: Book, brand: Brand, request: Request) -> Message fails Re
   claim if succeeds {
     book = if result.fallbacks.has(:shared_wording) { common } else { brand.book }
     wording = book[result.language].messages[request.key]
-    sources = choose(common, brand, request.language, request.key).sources
+    sources = choose(common, brand, request.languages, request.key).sources
     context = Context { language: result.language, sources, values: request.values }
     index = fit(wording, context, request.max_length).index
     result.text == render(wording.versions[index].template, context).text
@@ -54,20 +60,20 @@ pub fn compose(common: Book, brand: Brand, request: Request) -> Message fails Re
 
   // A change of language is reported exactly when there was one.
   claim if succeeds {
-    (result.language != request.language)
+    (result.language != request.languages[0])
       == (result.fallbacks.has(:related_language) or result.fallbacks.has(:other_language))
   }
 
-  // It's called related just if the language and the script are the reader's.
+  // It's called related just if the language and the script are those of the reader's first tag.
   claim if succeeds {
-    result.fallbacks.has(:other_language) == not result.language.is_related(request.language)
+    result.fallbacks.has(:other_language) == not result.language.is_related(request.languages[0])
       and not (result.fallbacks.has(:other_language) and result.fallbacks.has(:related_language))
   }
 
   // It's the wording that `choose` found. Its text is whole, and shared and missing terms are
   // reported exactly.
   claim if succeeds {
-    choice = choose(common, brand, request.language, request.key)
+    choice = choose(common, brand, request.languages, request.key)
     context = Context { language: result.language, sources: choice.sources, values: request.values }
     index = fit(choice.wording, context, request.max_length).index
     used = choice.wording.versions[index].template
@@ -83,7 +89,7 @@ pub fn compose(common: Book, brand: Brand, request: Request) -> Message fails Re
 
   // It refuses nothing of its own accord, so the claims of `choose` and `fit` give every reason.
   claim if fails refusal {
-    if choose(common, brand, request.language, request.key) returns choice {
+    if choose(common, brand, request.languages, request.key) returns choice {
       context = Context {
         language: choice.source.language,
         sources: choice.sources,
@@ -92,18 +98,18 @@ pub fn compose(common: Book, brand: Brand, request: Request) -> Message fails Re
 
       fit(choice.wording, context, request.max_length) fails refusal
     } else {
-      choose(common, brand, request.language, request.key) fails refusal
+      choose(common, brand, request.languages, request.key) fails refusal
     }
   }
 
-  choice = choose(common, brand, request.language, request.key)
+  choice = choose(common, brand, request.languages, request.key)
   language = choice.source.language
   context = Context { language, sources: choice.sources, values: request.values }
   fitted = fit(choice.wording, context, request.max_length)
   Message {
     text: fitted.rendered.text,
     language,
-    fallbacks: fallbacks_used(request.language, choice, fitted),
+    fallbacks: fallbacks_used(request.languages[0], choice, fitted),
   }
 }
 
@@ -131,7 +137,7 @@ fn fallbacks_used(wanted: Tag, choice: Choice, fitted: Fitted) -> List<Fallback>
 }
 
 // Returns the first wording on the reader's route whose full version the brand has the terms for.
-fn choose(common: Book, brand: Brand, wanted: Tag, key: Str) -> Choice fails Refusal {
+fn choose(common: Book, brand: Brand, wanted: Preferences, key: Str) -> Choice fails Refusal {
   from common, brand
 
   claim if succeeds {

@@ -77,7 +77,7 @@ fn ask(
 ) -> Text {
   request = Request {
     brand: "acme",
-    language: tag(language),
+    languages: [tag(language)],
     key,
     values: Map.of_pairs([("n", n)]),
     max_length,

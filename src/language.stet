@@ -93,29 +93,42 @@ pub fn Tag.lineage(self) -> List<Tag> {
   tags
 }
 
+// The languages that a reader reads, best first.
+pub type Preferences = List<Tag> where it.size > 0
+
 // The languages that a brand offers. The first is its default. `fallbacks` says what to try for a
 // reader's language, which needn't be one of those.
 pub data Offer { languages: List<Tag>, fallbacks: Map<Tag, List<Tag>> }
   where languages.size > 0 and fallbacks.all((_, targets) => targets.all(tag => languages.has(tag)))
 
 // The brand's languages that may serve this reader, best first.
-pub fn Offer.route(self, wanted: Tag) -> List<Tag> {
+pub fn Offer.route(self, wanted: Preferences) -> List<Tag> {
   // It has only the brand's languages, begins with the reader's if that's one, and has the default.
   claim every stop in result { @languages.has(stop) }
-  claim if @languages.has(wanted) { result.first() == wanted }
+  claim if @languages.has(wanted[0]) { result.first() == wanted[0] }
   claim result.has(@languages[0])
 
-  // The fallbacks of the reader's tag and of each parent are all on it. Nothing comes before them
-  // but that tag, a nearer one, or the fallbacks of those. So a tag's fallbacks come before its
-  // parents.
+  // It's each tag's stops in turn and then the default, with each kept in its first place.
+  claim result == first_places(wanted.flat_map(tag => @stops_for(tag)) + [@languages[0]])
+
+  var route = List<Tag>()
+  add_stops(edit route, wanted.flat_map(tag => @stops_for(tag)) + [@languages[0]])
+  route
+}
+
+// The stops that one of the reader's tags leads to, best first.
+fn Offer.stops_for(self, wanted: Tag) -> List<Tag> {
+  claim every stop in result { @languages.has(stop) }
+  claim if @languages.has(wanted) { result.first() == wanted }
+
+  // The fallbacks of the tag and of each parent are all there. Nothing comes before them but that
+  // tag, a nearer one, or the fallbacks of those. So a tag's fallbacks come before its parents.
   claim every index, tag in wanted.lineage() {
     every target in @fallbacks_for(tag) { @comes_early(target, result, wanted.lineage()[..=index]) }
   }
 
-  // The reader is only sent to an unrelated language by a fallback or the default.
-  claim every stop in result {
-    @is_named(stop, wanted.lineage()) or stop.is_related(wanted) or stop == @languages[0]
-  }
+  // Only a fallback leads to an unrelated language.
+  claim every stop in result { @is_named(stop, wanted.lineage()) or stop.is_related(wanted) }
 
   lineage = wanted.lineage()
   var route = List<Tag>()
@@ -132,7 +145,7 @@ pub fn Offer.route(self, wanted: Tag) -> List<Tag> {
     if @fallbacks.get(tag) is some(targets) { add_stops(edit route, targets) }
   }
 
-  add_stops(edit route, @languages.filter(tag => tag.is_related(wanted)) + [@languages[0]])
+  add_stops(edit route, @languages.filter(tag => tag.is_related(wanted)))
   route
 }
 
@@ -142,6 +155,12 @@ fn add_stops(edit route: List<Tag>, tags: [Tag]) {
   claim every stop in route { (old route).has(stop) or tags.has(stop) }
 
   for tag in tags { route.push_unique(tag) }
+}
+
+spec fn first_places(tags: [Tag]) -> [Tag] {
+  last = tags.last() else return []
+  before = first_places(tags[..tags.size - 1])
+  if before.has(last) { before } else { before + [last] }
 }
 
 // Whether `target` is on the route, with nothing before it but `tags` and their fallbacks.

@@ -87,6 +87,7 @@ test "a tag's parents lose a subtag at a time, down to its language and its scri
   }
 }
 
+// `wanted` is the reader's tags, with spaces between them.
 fn route(wanted: Str) -> Text {
   offer = Offer {
     languages: ["en-US", "en-GB", "pt-BR", "pt", "cs", "sk", "sr"].map(text => tag(text)),
@@ -97,7 +98,7 @@ fn route(wanted: Str) -> Text {
     ]),
   }
 
-  texts(offer.route(tag(wanted)))
+  texts(offer.route(wanted.words().map(text => tag(text))))
 }
 
 test "a route begins with the reader's language, and ends with the brand's default" {
@@ -114,3 +115,24 @@ test "a configured fallback comes before a related language, and two may name ea
 }
 
 test "another script isn't a related language" { expect route("sr-Latn") == "en-US" }
+
+test "each tag has its parents, fallbacks and varieties before the next, and the default is last" {
+  expect route("pt-AO sk") == "pt pt-BR sk cs en-US"
+  expect route("ja sr") == "sr en-US"
+  expect route("ja uk") == "en-US"
+}
+
+test "a stop keeps its first place" {
+  expect route("sk sr cs sk") == "sk cs sr en-US"
+  expect route("en-GB sr") == "en-GB en-US sr"
+}
+
+test "a parent that's already a stop stays before a later tag's fallbacks" {
+  offer = Offer {
+    languages: ["en", "es", "pt"].map(text => tag(text)),
+    fallbacks: Map.of_pairs([(tag("es-UY"), [tag("pt")])]),
+  }
+
+  expect texts(offer.route([tag("es-UY")])) == "pt es en"
+  expect texts(offer.route([tag("es-ES"), tag("es-UY")])) == "es pt en"
+}

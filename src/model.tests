@@ -213,8 +213,8 @@ fn brand_json(edit rng: Rng, brand: Brand) -> Text {
 
 // The model
 
-// `id` is written as JSON.
-data Question { id: Text?, reader: Language, values: Map<Text, Text>, max_length: Int }
+// `id` is written as JSON, and `reader` has the reader's languages, best first.
+data Question { id: Text?, reader: List<Language>, values: Map<Text, Text>, max_length: Int }
 
 // `sections` are those of one stop on the route, best first, and `language` is the wording's.
 data Scope { sections: List<Section>, language: Language, values: Map<Text, Text> }
@@ -223,14 +223,18 @@ data Filled { text: Text = "", has_shared_term: Bool = false }
 
 data Refused { reason: Text, more: Text = "" }
 
-fn route(brand: Brand, reader: Language) -> List<Language> {
+fn route(brand: Brand, reader: [Language]) -> List<Language> {
   var stops = List<Language>()
-  for language in reader.with_parents() {
-    if brand.languages.has(language) { stops.push(language) }
-    if brand.fallbacks.get(language) is some(listed) { stops += listed }
+  for wanted in reader {
+    for language in wanted.with_parents() {
+      if brand.languages.has(language) { stops.push(language) }
+      if brand.fallbacks.get(language) is some(listed) { stops += listed }
+    }
+
+    stops += brand.languages.filter(other => other.family == wanted.family)
   }
 
-  stops + brand.languages.filter(other => other.family == reader.family) + [brand.languages[0]]
+  Set.of(stops + [brand.languages[0]]).keys()
 }
 
 fn Scope.term(self, name: Str, form: Str) -> Filled? {
@@ -325,9 +329,9 @@ fn fitted(section: Section, scope: Scope, question: Question, has_passed_over: B
   at = lengths.find_where(length => length <= question.max_length)
     else fail Refused { reason: "too_long", more: `,"shortest":` + "{lengths.sorted()[0]}" }
   (index, filled) = usable[at]
-  is_related = section.language.family == question.reader.family
+  is_related = section.language.family == question.reader[0].family
   fallbacks: List<(Text, Bool)> = [
-    ("related_language", is_related and section.language != question.reader),
+    ("related_language", is_related and section.language != question.reader[0]),
     ("other_language", not is_related),
     ("shared_wording", section.is_shared),
     ("shared_term", filled.has_shared_term),
@@ -360,7 +364,10 @@ fn model_reply(common: [Section], brand: Brand, question: Question) -> Text {
 
 // The comparison
 
-fn draw_question(edit rng: Rng, reader: Language) -> Question {
+fn draw_question(edit rng: Rng, first: Language) -> Question {
+  var reader: List<Language> = [first]
+  for _ in 0..pick(edit rng, [0, 0, 0, 1, 2, 19]) { reader.push(pick(edit rng, Language.all)) }
+
   var values = Map<Text, Text>()
   if rng.below(12) > 0 { values["n"] = pick(edit rng, counts + counts + ["many"]) }
   if rng.below(12) > 0 {
@@ -382,6 +389,11 @@ fn draw_question(edit rng: Rng, reader: Language) -> Question {
   }
 }
 
+fn language_json(edit rng: Rng, reader: [Language]) -> Text {
+  tags = draw_tags(edit rng, reader)
+  if tags.size == 1 and rng.below(4) > 0 { json.quote(tags[0]) } else { json.encode(tags) }
+}
+
 // Returns the replies, once they've all matched. The model is only ever shown the brand that asks.
 fn compare(seed: u64) -> List<Text> {
   var rng = random.new(seed), common = List<Section>(), brands = Map<Text, Brand>()
@@ -400,9 +412,8 @@ fn compare(seed: u64) -> List<Text> {
     for reader in Language.all {
       question = draw_question(edit rng, reader)
       start = if question.id is some(id) { json.object().raw("id", id) } else { json.object() }
-      request = start
-        .text("brand", name)
-        .text("language", draw_tag(edit rng, reader))
+      request = start.text("brand", name)
+        .raw("language", language_json(edit rng, question.reader))
         .text("key", "key")
         .put("values", question.values)
         .put("max_length", question.max_length)

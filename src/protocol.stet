@@ -2,7 +2,7 @@
 import json
 import ./catalog { Catalog }
 import ./compose { Message, Refusal, Request, compose }
-import ./language { Tag }
+import ./language { Preferences, Tag }
 import ./render { Values }
 
 // The most that UDP carries over IPv4.
@@ -10,6 +10,8 @@ pub const max_reply_size = 65_507
 
 // An id has a limit so that there's always room to send it back with a refusal.
 const max_id_size = 200
+
+const max_languages = 20
 
 type Incoming = request(id: json.RawJson, Request) | invalid(id: json.RawJson?, detail: Text)
 
@@ -90,11 +92,16 @@ fn read_request(root: json.Node) -> Request {
   root.deny_unknown_names(["id", "brand", "language", "key", "values", "max_length"])
   Request {
     brand: root.at("brand").text(),
-    language: Tag.from_json(root.at("language")),
+    languages: read_languages(root.at("language")),
     key: root.at("key").text(),
     values: read_values(root.at("values")),
     max_length: root.at("max_length").decode_strict<Size>(),
   }
+}
+
+fn read_languages(node: json.Node) -> Preferences {
+  if node.as_list() is none { return [Tag.from_json(node)] }
+  node.list(min_items: 1, max_items: max_languages, item => Tag.from_json(item))
 }
 
 // A number is kept as it was written, so that it's never rounded.
