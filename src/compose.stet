@@ -3,18 +3,22 @@
 import json { Json }
 import unicode
 import ./catalog { Book, Brand, Source, Version, Wording, find_term }
-import ./language { Preferences, Tag }
+import ./language { Offer, Preferences, Tag }
 import ./render {
   BadValue, Context, Rendered, Values, has_problem, is_finished, render, uses_shared_term,
   whole_text,
 }
 
-pub data Request {
-  brand: Text,
-  languages: Preferences,
-  key: Text,
-  values: Values,
-  max_length: Size,
+// A place for one message.
+pub data Slot { key: Text, values: Values, max_length: Size }
+
+// `language` is the reader's first.
+pub data Reader { language: Tag, route: List<Tag> }
+
+pub fn Reader.new(offer: Offer, wanted: Preferences) -> Reader {
+  claim result.language == wanted[0] and result.route == offer.route(wanted)
+
+  Reader { language: wanted[0], route: offer.route(wanted) }
 }
 
 pub type Fallback =
@@ -42,40 +46,40 @@ data Choice { wording: read Wording, source: Source, sources: List<Source>, has_
 // The version that fits, and whether one before it was passed over for lack of a term.
 data Fitted { index: Size, rendered: Rendered, has_passed_over: Bool }
 
-pub fn compose(common: Book, brand: Brand, request: Request) -> Message fails Refusal {
-  claim if succeeds { unicode.grapheme_count(result.text) <= request.max_length }
+pub fn compose(common: Book, brand: Brand, reader: Reader, slot: Slot) -> Message fails Refusal {
+  claim if succeeds { unicode.grapheme_count(result.text) <= slot.max_length }
 
-  // The text is all of one rendered version of a wording, which is filed under the request's key,
+  // The text is all of one rendered version of a wording, which is filed under the slot's key,
   // in the language that the reply names, by the owner that it names. It was rendered by that
   // language's rules, and it's the full version unless the reply says otherwise.
   claim if succeeds {
     book = if result.fallbacks.has(:shared_wording) { common } else { brand.book }
-    wording = book[result.language].messages[request.key]
-    sources = choose(common, brand, request.languages, request.key).sources
-    context = Context { language: result.language, sources, values: request.values }
-    index = fit(wording, context, request.max_length).index
+    wording = book[result.language].messages[slot.key]
+    sources = choose(common, brand, reader.route, slot.key).sources
+    context = Context { language: result.language, sources, values: slot.values }
+    index = fit(wording, context, slot.max_length).index
     result.text == render(wording.versions[index].template, context).text
       and result.fallbacks.has(:shorter_version) == (index > 0)
   }
 
   // A change of language is reported exactly when there was one.
   claim if succeeds {
-    (result.language != request.languages[0])
+    (result.language != reader.language)
       == (result.fallbacks.has(:related_language) or result.fallbacks.has(:other_language))
   }
 
   // It's called related just if the language and the script are those of the reader's first tag.
   claim if succeeds {
-    result.fallbacks.has(:other_language) == not result.language.is_related(request.languages[0])
+    result.fallbacks.has(:other_language) == not result.language.is_related(reader.language)
       and not (result.fallbacks.has(:other_language) and result.fallbacks.has(:related_language))
   }
 
   // It's the wording that `choose` found. Its text is whole, and shared and missing terms are
   // reported exactly.
   claim if succeeds {
-    choice = choose(common, brand, request.languages, request.key)
-    context = Context { language: result.language, sources: choice.sources, values: request.values }
-    index = fit(choice.wording, context, request.max_length).index
+    choice = choose(common, brand, reader.route, slot.key)
+    context = Context { language: result.language, sources: choice.sources, values: slot.values }
+    index = fit(choice.wording, context, slot.max_length).index
     used = choice.wording.versions[index].template
     result.language == choice.source.language
       and result.fallbacks.has(:shared_wording) == choice.source.is_shared
@@ -89,27 +93,27 @@ pub fn compose(common: Book, brand: Brand, request: Request) -> Message fails Re
 
   // It refuses nothing of its own accord, so the claims of `choose` and `fit` give every reason.
   claim if fails refusal {
-    if choose(common, brand, request.languages, request.key) returns choice {
+    if choose(common, brand, reader.route, slot.key) returns choice {
       context = Context {
         language: choice.source.language,
         sources: choice.sources,
-        values: request.values,
+        values: slot.values,
       }
 
-      fit(choice.wording, context, request.max_length) fails refusal
+      fit(choice.wording, context, slot.max_length) fails refusal
     } else {
-      choose(common, brand, request.languages, request.key) fails refusal
+      choose(common, brand, reader.route, slot.key) fails refusal
     }
   }
 
-  choice = choose(common, brand, request.languages, request.key)
+  choice = choose(common, brand, reader.route, slot.key)
   language = choice.source.language
-  context = Context { language, sources: choice.sources, values: request.values }
-  fitted = fit(choice.wording, context, request.max_length)
+  context = Context { language, sources: choice.sources, values: slot.values }
+  fitted = fit(choice.wording, context, slot.max_length)
   Message {
     text: fitted.rendered.text,
     language,
-    fallbacks: fallbacks_used(request.languages[0], choice, fitted),
+    fallbacks: fallbacks_used(reader.language, choice, fitted),
   }
 }
 
@@ -137,7 +141,7 @@ fn fallbacks_used(wanted: Tag, choice: Choice, fitted: Fitted) -> List<Fallback>
 }
 
 // Returns the first wording on the reader's route whose full version the brand has the terms for.
-fn choose(common: Book, brand: Brand, wanted: Preferences, key: Str) -> Choice fails Refusal {
+fn choose(common: Book, brand: Brand, route: [Tag], key: Str) -> Choice fails Refusal {
   from common, brand
 
   claim if succeeds {
@@ -147,7 +151,6 @@ fn choose(common: Book, brand: Brand, wanted: Preferences, key: Str) -> Choice f
   }
 
   // Nothing on the route before it could be used, and it says whether any of that had the key.
-  spec route = brand.offer.route(wanted)
   claim if succeeds {
     any stop in 0..route.size {
       identical(result.sources, brand.sources(common, route[stop]))
@@ -171,7 +174,7 @@ fn choose(common: Book, brand: Brand, wanted: Preferences, key: Str) -> Choice f
   }
 
   var has_passed_over = false
-  for stop, offered in brand.offer.route(wanted) {
+  for stop, offered in route {
     invariant not any_serves(common, brand, route[..stop], key)
     invariant has_passed_over == any_has_key(common, brand, route[..stop], key)
 

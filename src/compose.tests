@@ -75,16 +75,10 @@ fn ask(
   brand_file: Str = acme_file,
   max_length: Size = 100,
 ) -> Text {
-  request = Request {
-    brand: "acme",
-    languages: [tag(language)],
-    key,
-    values: Map.of_pairs([("n", n)]),
-    max_length,
-  }
-
   common = loading.parse_shared(shared_file)
-  message = compose(common, loading.parse_brand("acme", brand_file, common), request)
+  brand = loading.parse_brand("acme", brand_file, common)
+  slot = Slot { key, values: Map.of_pairs([("n", n)]), max_length }
+  message = compose(common, brand, Reader(brand.offer, [tag(language)]), slot)
   "{message.text} | {message.language.text} | {message.fallbacks.map(each => each.name).join(" ")}"
 }
 

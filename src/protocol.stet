@@ -1,7 +1,7 @@
 // A request is one JSON object in one datagram, and so is its reply.
 import json
 import ./catalog { Catalog }
-import ./compose { Message, Refusal, Request, compose }
+import ./compose { Message, Reader, Refusal, Slot, compose }
 import ./language { Preferences, Tag }
 import ./render { Values }
 
@@ -13,6 +13,8 @@ const max_id_size = 200
 
 const max_languages = 20
 
+data Request { brand: Text, languages: Preferences, slot: Slot }
+
 type Incoming = request(id: json.RawJson, Request) | invalid(id: json.RawJson?, detail: Text)
 
 // Returns none if the datagram gets no reply.
@@ -22,7 +24,10 @@ pub fn answer(catalog: Catalog, datagram: [u8]) -> Text? {
   claim if read_datagram(datagram) is some(:request(id, request)) {
     whole = match catalog.brand(request.brand) {
       none => refusal_reply(id, :unknown_brand)
-      some(brand) => message_reply(id, compose(catalog.common, brand, request)) catch refusal {
+      some(brand) => message_reply(
+        id,
+        compose(catalog.common, brand, Reader(brand.offer, request.languages), request.slot),
+      ) catch refusal {
         refusal_reply(id, refusal)
       }
     }
@@ -49,7 +54,8 @@ pub proof fn other_brands_make_no_difference(a: Catalog, b: Catalog, datagram: [
 
 fn answer_request(catalog: Catalog, id: json.RawJson, request: Request) -> Text {
   brand = catalog.brand(request.brand) else return refusal_reply(id, :unknown_brand)
-  message = compose(catalog.common, brand, request) catch refusal {
+  reader = Reader(brand.offer, request.languages)
+  message = compose(catalog.common, brand, reader, request.slot) catch refusal {
     return refusal_reply(id, refusal)
   }
 
@@ -93,9 +99,15 @@ fn read_request(root: json.Node) -> Request {
   Request {
     brand: root.at("brand").text(),
     languages: read_languages(root.at("language")),
-    key: root.at("key").text(),
-    values: read_values(root.at("values")),
-    max_length: root.at("max_length").decode_strict<Size>(),
+    slot: read_slot(root),
+  }
+}
+
+fn read_slot(node: json.Node) -> Slot {
+  Slot {
+    key: node.at("key").text(),
+    values: read_values(node.at("values")),
+    max_length: node.at("max_length").decode_strict<Size>(),
   }
 }
 
