@@ -1,4 +1,4 @@
-// What the brand Elm's callers get when they send a list of languages.
+// What the brand Elm's callers get when they send a list of languages, or ask for a screen.
 import json
 import ./catalog { Catalog }
 import ./loading
@@ -114,4 +114,71 @@ test "a list has 1 to 20 tags, and nothing else" {
     single(each(`["pl", "*"]`, `["pl", null]`, `["pl", ["en"]]`), "subject"),
     "language[1]",
   )
+}
+
+// `values` is written as JSON.
+fn slot(key: Str, max_length: Int = 40, values: Text? = none) -> Text {
+  start = json.object().text("key", key).put("max_length", max_length)
+  if values is some(given) { start.raw("values", given).finish() } else { start.finish() }
+}
+
+fn screen(language: Str, slots: [Text]) -> json.Writer {
+  request(language).raw_list("messages", slots)
+}
+
+test "a screen has an entry for each message, and a message's own value is for it alone" {
+  slots = [slot("body", values: `{"n": 5}`), slot("body"), slot("button", 4), slot("nope")]
+  expect send(screen(`"pl"`, slots))
+    == `{"id":1,"status":"ok","messages":[`
+      + `{"status":"ok","text":"5 plików","language":"pl","fallbacks":["shared_wording"]},`
+      + `{"status":"ok","text":"22 pliki","language":"pl","fallbacks":["shared_wording"]},`
+      + `{"status":"ok","text":"Open","language":"en","fallbacks":["other_language","shared_wording","missing_term","shorter_version"]},`
+      + `{"status":"refused","reason":"no_wording"}]}`
+}
+
+test "a screen has 1 to 100 messages, in place of a key and a length" {
+  expect_bad_request(screen(`"pl"`, List.filled(each(0, 101), slot("body"))), "messages")
+  expect_bad_request(request(`"pl"`).raw("messages", each("null", slot("body"))), "messages")
+  expect_bad_request(screen(`"pl"`, [slot("body")]).text("key", "body"), "key")
+  expect_bad_request(screen(`"pl"`, [slot("body")]).put("max_length", 40), "max_length")
+}
+
+test "one malformed message spoils its screen, and the refusal says where it is" {
+  (second, place) = each(
+    (`{"key": "body"}`, "messages[1].max_length"),
+    (`{"max_length": 40}`, "messages[1].key"),
+    (`{"key": "body", "max_length": 40, "language": "en"}`, "messages[1].language"),
+    (`{"key": "body", "max_length": 40, "values": {"n": true}}`, "messages[1].values.n"),
+    (`"body"`, "messages[1]"),
+  )
+  expect_bad_request(screen(`"pl"`, [slot("subject"), second]), place)
+}
+
+test "a screen for an unknown brand is refused whole" {
+  expect send(request(`"pl"`, brand: "Yew").raw_list("messages", [slot("body")]))
+    == `{"id":1,"status":"refused","reason":"unknown_brand"}`
+}
+
+const too_large = `{"id":1,"status":"refused","reason":"reply_too_large"}`
+
+fn hundred_subjects(name: Str) -> Text {
+  send(request(`"en"`, name: name).raw_list("messages", List.filled(100, slot("subject", 1_000))))
+}
+
+test "a screen's reply has every entry whole, or is too large" {
+  name = "a".repeat(500)
+  expect json.parse(hundred_subjects(name)).at("messages").list(entry => entry.at("text").text())
+    == List.filled<Text>(100, "Hi, {name}")
+  expect hundred_subjects("a".repeat(600)) == too_large
+}
+
+fn after_footer(name: Str) -> Text {
+  slots = [slot("footer"), slot("subject", 100_000)]
+  send(request(`"en"`, name: name).raw_list("messages", slots))
+}
+
+test "a screen's reply may fill a datagram, and an entry that outgrows one spoils it" {
+  room = 65_507 - after_footer("").size
+  expect after_footer("a".repeat(room)).size == 65_507
+  expect after_footer("a".repeat(each(room + 1, 70_000))) == too_large
 }

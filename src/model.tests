@@ -53,15 +53,17 @@ type Piece =
   | by_gender(name: Text, feminine: List<Piece>, otherwise: List<Piece>)
   | by_count(if_zero: List<Piece>, after_form: List<Piece>)
 
-// One owner's wording in one language. There's just one key, and `versions` is empty if it's
-// absent. The section's number marks are its `label`, so that a reply shows whose were used.
+const keys: List<Text> = ["first", "second", "third"]
+
+// One owner's wording in one language. `messages` has each key's versions. The section's number
+// marks are its `label`, so that a reply shows whose were used.
 data Section {
   is_shared: Bool,
   language: Language,
   label: Text,
   has_marks: Bool,
   terms: Map<Text, Map<Text, Text>>,
-  versions: List<List<Piece>>,
+  messages: Map<Text, List<List<Piece>>>,
 }
 
 data Brand {
@@ -112,15 +114,18 @@ fn draw_section(edit rng: Rng, owner: Str, language: Language) -> Section {
     terms[name] = forms
   }
 
-  var versions = List<List<Piece>>()
-  for index in 0..pick(edit rng, [0, 0, 0, 1, 2, 3]) {
-    versions.push(draw_pieces(edit rng, "{label}{index}", rng.below(3)))
+  var messages = Map<Text, List<List<Piece>>>()
+  for at, key in keys {
+    for index in 0..pick(edit rng, [0, 0, 0, 1, 2, 3]) {
+      version = draw_pieces(edit rng, "{label}{at}{index}", rng.below(3))
+      messages.get_or_insert(key, []).push(version)
+    }
   }
 
   // Every language has marks, from its parent at least, or no brand could offer it.
   is_shared = owner == "shared"
   has_marks = (is_shared and language.tag == language.family) or rng.below(3) == 0
-  Section { is_shared, language, label, has_marks, terms, versions }
+  Section { is_shared, language, label, has_marks, terms, messages }
 }
 
 fn draw_brand(edit rng: Rng, name: Str) -> Brand {
@@ -181,9 +186,13 @@ fn wording_json(edit rng: Rng, sections: [Section]) -> json.Writer {
       members = members.object("numbers", marks)
     }
 
-    if not section.versions.is_empty() {
-      texts = section.versions.map(version => spell(version, section.language))
-      members = members.object("messages", json.object().texts("key", texts))
+    if not section.messages.is_empty() {
+      var messages = json.object()
+      for key, versions in section.messages {
+        messages = messages.texts(key, versions.map(version => spell(version, section.language)))
+      }
+
+      members = members.object("messages", messages)
     }
 
     wording = wording.object(draw_tag(edit rng, section.language), members)
@@ -213,8 +222,12 @@ fn brand_json(edit rng: Rng, brand: Brand) -> Text {
 
 // The model
 
+data Item { key: Text, values: Map<Text, Text>, max_length: Int }
+
+type Asked = single(Item) | screen(values: Map<Text, Text>, items: List<Item>)
+
 // `id` is written as JSON, and `reader` has the reader's languages, best first.
-data Question { id: Text?, reader: List<Language>, values: Map<Text, Text>, max_length: Int }
+data Question { id: Text?, reader: List<Language>, asked: Asked }
 
 // `sections` are those of one stop on the route, best first, and `language` is the wording's.
 data Scope { sections: List<Section>, language: Language, values: Map<Text, Text> }
@@ -296,17 +309,17 @@ fn Filled.add(edit self, scope: Scope, pieces: [Piece]) fails Refused {
 }
 
 // Returns the members of the reply that follow its status.
-fn message(common: [Section], brand: Brand, question: Question) -> Text fails Refused {
+fn message(common: [Section], brand: Brand, reader: [Language], item: Item) -> Text fails Refused {
   var has_passed_over = false
-  for stop in route(brand, question.reader) {
+  for stop in route(brand, reader) {
     sections = [brand.sections[..], common].flat_map(book => {
       stop.with_parents().flat_map(language => book.filter(section => section.language == language))
     })
 
-    for section in sections.filter(each => not each.versions.is_empty()) {
-      scope = Scope { sections, language: section.language, values: question.values }
-      if scope.has_terms(section.versions[0]) {
-        return fitted(section, scope, question, has_passed_over)
+    for section in sections.filter(each => each.messages.has(item.key)) {
+      scope = Scope { sections, language: section.language, values: item.values }
+      if scope.has_terms(section.messages[item.key][0]) {
+        return fitted(section, scope, reader[0], item, has_passed_over)
       }
 
       has_passed_over = true
@@ -316,9 +329,15 @@ fn message(common: [Section], brand: Brand, question: Question) -> Text fails Re
   fail Refused { reason: if has_passed_over { "missing_term" } else { "no_wording" } }
 }
 
-fn fitted(section: Section, scope: Scope, question: Question, has_passed_over: Bool) -> Text {
+fn fitted(
+  section: Section,
+  scope: Scope,
+  first: Language,
+  item: Item,
+  has_passed_over: Bool,
+) -> Text {
   var usable = List<(Int, Filled)>()
-  for index, version in section.versions {
+  for index, version in section.messages[item.key] {
     if not scope.has_terms(version) { continue }
     var filled = Filled {}
     filled.add(scope, version)
@@ -326,12 +345,12 @@ fn fitted(section: Section, scope: Scope, question: Question, has_passed_over: B
   }
 
   lengths = usable.map(((_, filled)) => filled.text.char_count())
-  at = lengths.find_where(length => length <= question.max_length)
+  at = lengths.find_where(length => length <= item.max_length)
     else fail Refused { reason: "too_long", more: `,"shortest":` + "{lengths.sorted()[0]}" }
   (index, filled) = usable[at]
-  is_related = section.language.family == question.reader[0].family
+  is_related = section.language.family == first.family
   fallbacks: List<(Text, Bool)> = [
-    ("related_language", is_related and section.language != question.reader[0]),
+    ("related_language", is_related and section.language != first),
     ("other_language", not is_related),
     ("shared_wording", section.is_shared),
     ("shared_term", filled.has_shared_term),
@@ -348,31 +367,83 @@ fn fitted(section: Section, scope: Scope, question: Question, has_passed_over: B
     + "]"
 }
 
+// Returns the members of a message's reply, apart from the id.
+fn outcome(common: [Section], brand: Brand, reader: [Language], item: Item) -> Text {
+  members = message(common, brand, reader, item) catch refused {
+    return `"status":"refused","reason":` + json.quote(refused.reason) + refused.more
+  }
+
+  `"status":"ok",` + members
+}
+
+// Returns the members of a screen's reply, apart from the id.
+fn screen(
+  common: [Section],
+  brand: Brand,
+  reader: [Language],
+  values: Map<Text, Text>,
+  items: [Item],
+) -> Text {
+  entries = items.map(item => {
+    var alone = copy item
+    for name, value in values {
+      if not item.values.has(name) { alone.values[name] = value }
+    }
+
+    braced(outcome(common, brand, reader, alone))
+  })
+
+  `"status":"ok","messages":[` + entries.join(",") + "]"
+}
+
 fn model_reply(common: [Section], brand: Brand, question: Question) -> Text {
   id = question.id else "null"
   if id == "null" {
     return `{"status":"refused","reason":"bad_request","detail":"\"id\": is needed"}`
   }
 
-  start = `"id":` + id + `,"status":`
-  members = message(common, brand, question) catch refused {
-    return braced(start + `"refused","reason":` + json.quote(refused.reason) + refused.more)
+  members = match question.asked {
+    :single(item) => outcome(common, brand, question.reader, item)
+    :screen(values, items) => screen(common, brand, question.reader, values, items)
   }
 
-  braced(start + `"ok",` + members)
+  braced(`"id":` + id + "," + members)
 }
 
 // The comparison
 
-fn draw_question(edit rng: Rng, first: Language) -> Question {
-  var reader: List<Language> = [first]
-  for _ in 0..pick(edit rng, [0, 0, 0, 1, 2, 19]) { reader.push(pick(edit rng, Language.all)) }
-
+// Each value is left out once in `one_in` times.
+fn draw_values(edit rng: Rng, one_in: Int) -> Map<Text, Text> {
   var values = Map<Text, Text>()
-  if rng.below(12) > 0 { values["n"] = pick(edit rng, counts + counts + ["many"]) }
-  if rng.below(12) > 0 {
+  if rng.below(one_in) > 0 { values["n"] = pick(edit rng, counts + counts + ["many"]) }
+  if rng.below(one_in) > 0 {
     values["v"] = pick<Text>(edit rng, ["1", "", `{n}"#`, "ż".repeat(40)])
   }
+
+  values
+}
+
+fn draw_item(edit rng: Rng, take values: Map<Text, Text>) -> Item {
+  Item {
+    key: pick(edit rng, keys),
+    values,
+    max_length: pick(edit rng, [rng.below(30), rng.below(80), 10_000]),
+  }
+}
+
+fn draw_asked(edit rng: Rng, is_screen: Bool) -> Asked {
+  if not is_screen {
+    return :single(draw_item(edit rng, draw_values(edit rng, 12)))
+  }
+
+  var items = List<Item>()
+  for _ in 0..=rng.below(5) { items.push(draw_item(edit rng, draw_values(edit rng, 2))) }
+  :screen(draw_values(edit rng, 6), items)
+}
+
+fn draw_question(edit rng: Rng, first: Language, is_screen: Bool) -> Question {
+  var reader: List<Language> = [first]
+  for _ in 0..pick(edit rng, [0, 0, 0, 1, 2, 19]) { reader.push(pick(edit rng, Language.all)) }
 
   id: Text? = match rng.below(30) {
     0 => none
@@ -381,11 +452,21 @@ fn draw_question(edit rng: Rng, first: Language) -> Question {
     else => json.quote("#".repeat(rng.below(4)))
   }
 
-  Question {
-    id,
-    reader,
-    values,
-    max_length: pick(edit rng, [rng.below(30), rng.below(80), 10_000]),
+  Question { id, reader, asked: draw_asked(edit rng, is_screen) }
+}
+
+fn with_item(take start: json.Writer, item: Item) -> json.Writer {
+  start.text("key", item.key).put("values", item.values).put("max_length", item.max_length)
+}
+
+fn request_json(edit rng: Rng, brand: Str, question: Question) -> Text {
+  var start = if question.id is some(id) { json.object().raw("id", id) } else { json.object() }
+  start = start.text("brand", brand).raw("language", language_json(edit rng, question.reader))
+  match question.asked {
+    :single(item) => with_item(start, item).finish()
+    :screen(values, items) => start.put("values", values)
+      .raw_list("messages", items.map(item => with_item(json.object(), item).finish()))
+      .finish()
   }
 }
 
@@ -410,17 +491,13 @@ fn compare(seed: u64) -> List<Text> {
   var replies = List<Text>()
   for name, brand in brands {
     for reader in Language.all {
-      question = draw_question(edit rng, reader)
-      start = if question.id is some(id) { json.object().raw("id", id) } else { json.object() }
-      request = start.text("brand", name)
-        .raw("language", language_json(edit rng, question.reader))
-        .text("key", "key")
-        .put("values", question.values)
-        .put("max_length", question.max_length)
-        .finish()
-      expected = model_reply(common, brand, question)
-      expect (seed, request, protocol.answer(loaded, request)) == (seed, request, some(expected))
-      replies.push(expected)
+      for is_screen in [false, true] {
+        question = draw_question(edit rng, reader, is_screen)
+        request = request_json(edit rng, name, question)
+        expected = model_reply(common, brand, question)
+        expect (seed, request, protocol.answer(loaded, request)) == (seed, request, some(expected))
+        replies.push(expected)
+      }
     }
   }
 
@@ -429,16 +506,31 @@ fn compare(seed: u64) -> List<Text> {
 
 test "every reply is the model's" (seed: u64) { _ = compare(seed) }
 
+// Returns the fallbacks that a reply or an entry names, or its reason.
+fn words_in(reply: json.Node) -> List<Text> {
+  if reply.at("reason").as_text() is some(reason) { return ["refused:{reason}"] }
+  reply.at("fallbacks").list(item => item.text())
+}
+
 test "the catalogs that are drawn lead to every fallback and refusal" {
-  var replies = List<Text>()
-  for seed in 0..200 { replies += compare(u64(seed)) }
-  fallbacks =
-    "related_language other_language shared_wording shared_term missing_term shorter_version"
-  for fallback in fallbacks.words() {
-    expect replies.any(reply => reply.cut_text(`"fallbacks"`).1?.contains(fallback) == true)
+  var alone = Set<Text>(), on_screens = Set<Text>()
+  for seed in 0..200 {
+    for text in compare(u64(seed)) {
+      reply = json.parse(text)
+      if reply.root().get("messages") is some(entries) {
+        for entry in entries.items() { on_screens.extend(words_in(entry)) }
+      } else {
+        alone.extend(words_in(reply.root()))
+      }
+    }
   }
 
-  for reason in "too_long no_wording missing_term missing_value not_a_number bad_request".words() {
-    expect replies.any(reply => reply.contains(`"reason":"` + reason))
+  fallbacks =
+    "related_language other_language shared_wording shared_term missing_term shorter_version"
+  for fallback in fallbacks.words() { expect alone.has(fallback) and on_screens.has(fallback) }
+  for reason in "too_long no_wording missing_term missing_value not_a_number".words() {
+    expect alone.has("refused:{reason}") and on_screens.has("refused:{reason}")
   }
+
+  expect alone.has("refused:bad_request")
 }

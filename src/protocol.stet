@@ -1,9 +1,10 @@
 // A request is one JSON object in one datagram, and so is its reply.
 import json
 import ./catalog { Catalog }
-import ./compose { Message, Reader, Refusal, Slot, compose }
+import ./compose { Message, Reader, Refusal, Slot }
 import ./language { Preferences, Tag }
 import ./render { Values }
+import ./screen { Entry, Screen, compose_screen, entry_for }
 
 // The most that UDP carries over IPv4.
 pub const max_reply_size = 65_507
@@ -12,8 +13,11 @@ pub const max_reply_size = 65_507
 const max_id_size = 200
 
 const max_languages = 20
+const max_messages = 100
 
-data Request { brand: Text, languages: Preferences, slot: Slot }
+data Request { brand: Text, languages: Preferences, content: Content }
+
+type Content = single(Slot) | screen(Screen)
 
 type Incoming = request(id: json.RawJson, Request) | invalid(id: json.RawJson?, detail: Text)
 
@@ -22,21 +26,23 @@ pub fn answer(catalog: Catalog, datagram: [u8]) -> Text? {
   // A request's reply is what was composed for it from the brand that it names, unless that's too
   // large.
   claim if read_datagram(datagram) is some(:request(id, request)) {
-    whole = match catalog.brand(request.brand) {
+    written = match catalog.brand(request.brand) {
       none => refusal_reply(id, :unknown_brand)
-      some(brand) => message_reply(
-        id,
-        compose(catalog.common, brand, Reader(brand.offer, request.languages), request.slot),
-      ) catch refusal {
-        refusal_reply(id, refusal)
+      some(brand) => {
+        reader = Reader(brand.offer, request.languages)
+        match request.content {
+          :single(slot) => entry_reply(id, entry_for(catalog.common, brand, reader, slot))
+          :screen(screen) => screen_reply(id, compose_screen(catalog.common, brand, reader, screen))
+        }
       }
     }
 
+    whole = written.finish()
     result == if whole.size <= 65_507 { whole } else { refused(id, "reply_too_large").finish() }
   }
 
   match try read_datagram(datagram) {
-    :request(id, request) => within_datagram(id, answer_request(catalog, id, request))
+    :request(id, request) => within_datagram(id, answer_request(catalog, id, request).finish())
     :invalid(id, detail) =>
       within_datagram(id, refused(id, "bad_request").text("detail", detail).finish())
   }
@@ -52,14 +58,13 @@ pub proof fn other_brands_make_no_difference(a: Catalog, b: Catalog, datagram: [
   claim answer(a, datagram) == answer(b, datagram)
 }
 
-fn answer_request(catalog: Catalog, id: json.RawJson, request: Request) -> Text {
+fn answer_request(catalog: Catalog, id: json.RawJson, request: Request) -> json.Writer {
   brand = catalog.brand(request.brand) else return refusal_reply(id, :unknown_brand)
   reader = Reader(brand.offer, request.languages)
-  message = compose(catalog.common, brand, reader, request.slot) catch refusal {
-    return refusal_reply(id, refusal)
+  match request.content {
+    :single(slot) => entry_reply(id, entry_for(catalog.common, brand, reader, slot))
+    :screen(screen) => screen_reply(id, compose_screen(catalog.common, brand, reader, screen))
   }
-
-  message_reply(id, message)
 }
 
 fn within_datagram(id: json.RawJson?, take reply: Text) -> Text {
@@ -95,11 +100,27 @@ fn read_id(node: json.Node) -> json.RawJson {
 }
 
 fn read_request(root: json.Node) -> Request {
-  root.deny_unknown_names(["id", "brand", "language", "key", "values", "max_length"])
+  is_screen = root.get("messages") is not none
+  if is_screen {
+    root.deny_unknown_names(["id", "brand", "language", "values", "messages"])
+  } else {
+    root.deny_unknown_names(["id", "brand", "language", "key", "values", "max_length"])
+  }
+
   Request {
     brand: root.at("brand").text(),
     languages: read_languages(root.at("language")),
-    slot: read_slot(root),
+    content: if is_screen { :screen(read_screen(root)) } else { :single(read_slot(root)) },
+  }
+}
+
+fn read_screen(root: json.Node) -> Screen {
+  Screen {
+    values: read_values(root.at("values")),
+    slots: root.at("messages").list(min_items: 1, max_items: max_messages, item => {
+      item.deny_unknown_names(["key", "values", "max_length"])
+      read_slot(item)
+    }),
   }
 }
 
@@ -135,20 +156,32 @@ fn begin_reply(id: json.RawJson?, status: Str) -> json.Writer {
   reply.text("status", status)
 }
 
-fn message_reply(id: json.RawJson, message: Message) -> Text {
+fn screen_reply(id: json.RawJson, entries: [Entry]) -> json.Writer {
+  written = entries.map(entry => entry_reply(none, entry).finish_raw())
+  begin_reply(id, "ok").json_list("messages", written)
+}
+
+// A screen's entry is a single message's reply, without the id.
+fn entry_reply(id: json.RawJson?, entry: Entry) -> json.Writer {
+  match entry {
+    :answered(message) => message_reply(id, message)
+    :refused(refusal) => refusal_reply(id, refusal)
+  }
+}
+
+fn message_reply(id: json.RawJson?, message: Message) -> json.Writer {
   begin_reply(id, "ok")
     .text("text", message.text)
     .text("language", message.language.text)
     .put("fallbacks", message.fallbacks)
-    .finish()
 }
 
 fn refused(id: json.RawJson?, reason: Str) -> json.Writer {
   begin_reply(id, "refused").text("reason", reason)
 }
 
-fn refusal_reply(id: json.RawJson, refusal: Refusal) -> Text {
-  reply = match refusal {
+fn refusal_reply(id: json.RawJson?, refusal: Refusal) -> json.Writer {
+  match refusal {
     :unknown_brand => refused(id, "unknown_brand")
     :no_wording => refused(id, "no_wording")
     :missing_term => refused(id, "missing_term")
@@ -156,6 +189,4 @@ fn refusal_reply(id: json.RawJson, refusal: Refusal) -> Text {
     :bad_value(:missing(name)) => refused(id, "missing_value").text("value", name)
     :bad_value(:not_a_number(name)) => refused(id, "not_a_number").text("value", name)
   }
-
-  reply.finish()
 }
