@@ -12,11 +12,14 @@ import ./render {
 // A place for one message.
 pub data Slot { key: Text, values: Values, max_length: Size }
 
-// `language` is the reader's first.
-pub data Reader { language: Tag, route: List<Tag> }
+// `language` is the reader's first. On a screen in one language, `screen_stop` is the place on the
+// route where every message has to be made.
+pub data Reader { language: Tag, route: List<Tag>, screen_stop: Size? = none }
+  where screen_stop is not some(stop) or stop < route.size
 
 pub fn Reader.new(offer: Offer, wanted: Preferences) -> Reader {
   claim result.language == wanted[0] and result.route == offer.route(wanted)
+  claim result.screen_stop is none
 
   Reader { language: wanted[0], route: offer.route(wanted) }
 }
@@ -28,6 +31,7 @@ pub type Fallback =
   | shared_term     // the agency's word for something that the brand has no term for
   | missing_term    // a better wording was passed over, for lack of a term or of one of its forms
   | shorter_version
+  | screen_language  // an earlier stop has the key, but the screen's language is another
 
 pub Fallback is Json
 
@@ -37,11 +41,19 @@ pub type Refusal =
   | unknown_brand
   | no_wording
   | missing_term
+  | not_in_language
   | bad_value(BadValue)
   | too_long(shortest: Int)
 
 // The wording that will answer a request, and where it and its terms come from.
-data Choice { wording: read Wording, source: Source, sources: List<Source>, has_passed_over: Bool }
+// `is_for_screen` says that an earlier stop would have answered, but for the screen's language.
+data Choice {
+  wording: read Wording,
+  source: Source,
+  sources: List<Source>,
+  has_passed_over: Bool,
+  is_for_screen: Bool = false,
+}
 
 // The version that fits, and whether one before it was passed over for lack of a term.
 data Fitted { index: Size, rendered: Rendered, has_passed_over: Bool }
@@ -55,7 +67,7 @@ pub fn compose(common: Book, brand: Brand, reader: Reader, slot: Slot) -> Messag
   claim if succeeds {
     book = if result.fallbacks.has(:shared_wording) { common } else { brand.book }
     wording = book[result.language].messages[slot.key]
-    sources = choose(common, brand, reader.route, slot.key).sources
+    sources = choose_for(common, brand, reader, slot.key).sources
     context = Context { language: result.language, sources, values: slot.values }
     index = fit(wording, context, slot.max_length).index
     result.text == render(wording.versions[index].template, context).text
@@ -74,15 +86,16 @@ pub fn compose(common: Book, brand: Brand, reader: Reader, slot: Slot) -> Messag
       and not (result.fallbacks.has(:other_language) and result.fallbacks.has(:related_language))
   }
 
-  // It's the wording that `choose` found. Its text is whole, and shared and missing terms are
+  // It's the wording that `choose_for` found. Its text is whole, and shared and missing terms are
   // reported exactly.
   claim if succeeds {
-    choice = choose(common, brand, reader.route, slot.key)
+    choice = choose_for(common, brand, reader, slot.key)
     context = Context { language: result.language, sources: choice.sources, values: slot.values }
     index = fit(choice.wording, context, slot.max_length).index
     used = choice.wording.versions[index].template
     result.language == choice.source.language
       and result.fallbacks.has(:shared_wording) == choice.source.is_shared
+      and result.fallbacks.has(:screen_language) == choice.is_for_screen
       and result.text.bytes == whole_text(used, context)
       and result.fallbacks.has(:shared_term) == uses_shared_term(used, context)
       and result.fallbacks.has(:missing_term)
@@ -91,9 +104,10 @@ pub fn compose(common: Book, brand: Brand, reader: Reader, slot: Slot) -> Messag
         })
   }
 
-  // It refuses nothing of its own accord, so the claims of `choose` and `fit` give every reason.
+  // It refuses nothing of its own accord, so the claims of `choose_for` and `fit` give every
+  // reason.
   claim if fails refusal {
-    if choose(common, brand, reader.route, slot.key) returns choice {
+    if choose_for(common, brand, reader, slot.key) returns choice {
       context = Context {
         language: choice.source.language,
         sources: choice.sources,
@@ -102,11 +116,11 @@ pub fn compose(common: Book, brand: Brand, reader: Reader, slot: Slot) -> Messag
 
       fit(choice.wording, context, slot.max_length) fails refusal
     } else {
-      choose(common, brand, reader.route, slot.key) fails refusal
+      choose_for(common, brand, reader, slot.key) fails refusal
     }
   }
 
-  choice = choose(common, brand, reader.route, slot.key)
+  choice = choose_for(common, brand, reader, slot.key)
   language = choice.source.language
   context = Context { language, sources: choice.sources, values: slot.values }
   fitted = fit(choice.wording, context, slot.max_length)
@@ -126,6 +140,7 @@ fn fallbacks_used(wanted: Tag, choice: Choice, fitted: Fitted) -> List<Fallback>
   claim result.has(:shared_term) == fitted.rendered.has_shared_term
   claim result.has(:missing_term) == (choice.has_passed_over or fitted.has_passed_over)
   claim result.has(:shorter_version) == (fitted.index > 0)
+  claim result.has(:screen_language) == choice.is_for_screen
 
   language = choice.source.language
   var used = List<Fallback>()
@@ -137,7 +152,41 @@ fn fallbacks_used(wanted: Tag, choice: Choice, fitted: Fitted) -> List<Fallback>
   if fitted.rendered.has_shared_term { used.push(:shared_term) }
   if choice.has_passed_over or fitted.has_passed_over { used.push(:missing_term) }
   if fitted.index > 0 { used.push(:shorter_version) }
+  if choice.is_for_screen { used.push(:screen_language) }
   used
+}
+
+// Chooses from the reader's whole route, or from the screen's stop alone if there is one.
+fn choose_for(common: Book, brand: Brand, reader: Reader, key: Str) -> Choice fails Refusal {
+  from common, brand
+
+  stop = reader.screen_stop else return choose(common, brand, reader.route, key)
+  here = choose(common, brand, reader.route[stop..=stop], key) catch _ {
+    // A key that no stop has is refused as it would be alone.
+    _ = choose(common, brand, reader.route, key)
+    fail :not_in_language
+  }
+
+  earlier = reader.route[..stop].map(offered => brand.sources(common, offered))
+  Choice {
+    ..here,
+    has_passed_over: here.has_passed_over or earlier.any(sources => passes_over(sources, key)),
+    is_for_screen: earlier.any(sources => can_serve(sources, key)),
+  }
+}
+
+// Whether the stop with these sources has the key, with the terms for its full version.
+pub fn can_serve(sources: [Source], key: Str) -> Bool {
+  sources.any(source => {
+    source.section.messages.get(key) is some(wording) and wording.versions[0].is_usable(sources)
+  })
+}
+
+// Whether the stop with these sources passes over any wording, which it does just if the first that
+// it tries lacks a term.
+fn passes_over(sources: [Source], key: Str) -> Bool {
+  sources.first_where(source => source.section.messages.has(key)) is some(first)
+    and not first.section.messages[key].versions[0].is_usable(sources)
 }
 
 // Returns the first wording on the reader's route whose full version the brand has the terms for.

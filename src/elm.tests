@@ -70,8 +70,9 @@ fn send(take sent: json.Writer, brand_file: Str = elm_file) -> Text {
   protocol.answer(catalog, sent.finish()) else panic("there was no reply")
 }
 
-// Returns the text, its language and the fallbacks.
+// Returns the text, its language and the fallbacks, or else the reason for the refusal.
 fn summary(reply: json.Node) -> Text {
+  if reply.at("reason").as_text() is some(reason) { return reason }
   fallbacks = reply.at("fallbacks").list(item => item.text()).join(" ")
   "{reply.at("text").text()} | {reply.at("language").text()} | {fallbacks}"
 }
@@ -128,7 +129,8 @@ fn screen(language: Str, slots: [Text]) -> json.Writer {
 
 test "a screen has an entry for each message, and a message's own value is for it alone" {
   slots = [slot("body", values: `{"n": 5}`), slot("body"), slot("button", 4), slot("nope")]
-  expect send(screen(`"pl"`, slots))
+  plain = screen(`"pl"`, slots)
+  expect send(if each(true, false) { plain } else { plain.put("one_language", false) })
     == `{"id":1,"status":"ok","messages":[`
       + `{"status":"ok","text":"5 plików","language":"pl","fallbacks":["shared_wording"]},`
       + `{"status":"ok","text":"22 pliki","language":"pl","fallbacks":["shared_wording"]},`
@@ -181,4 +183,87 @@ test "a screen's reply may fill a datagram, and an entry that outgrows one spoil
   room = 65_507 - after_footer("").size
   expect after_footer("a".repeat(room)).size == 65_507
   expect after_footer("a".repeat(each(room + 1, 70_000))) == too_large
+}
+
+// Returns the screen's language, and then a summary of each entry.
+fn in_one_language(language: Str, keys: Str, brand_file: Str = elm_file) -> List<Text> {
+  sent = screen(language, keys.words().map(key => slot(key))).put("one_language", true)
+  reply = json.parse(send(sent, brand_file))
+  expect reply.at("status").text() == "ok"
+  [reply.at("language").text()] + reply.at("messages").list(entry => summary(entry))
+}
+
+test "a screen in one language is made at the stop that has the most of its keys" {
+  expect in_one_language(`"pl"`, "subject body button") == [
+    "en",
+    "Hi, Ola | en | other_language shared_wording screen_language",
+    "22 files | en | other_language shared_wording screen_language",
+    "Open Elm | en | other_language shared_wording missing_term",
+  ]
+}
+
+test "an entry's language may be a parent of the screen's" {
+  expect in_one_language(`["pl", "pt-BR"]`, "subject body button") == [
+    "pt-BR",
+    "Oi, Ola | pt-BR | other_language screen_language",
+    "22 arquivos | pt | other_language shared_wording screen_language",
+    "Abrir | pt | other_language shared_wording missing_term",
+  ]
+}
+
+test "values and lengths play no part in a screen's language" {
+  slots = [slot("subject", 9), slot("body", values: `{"n": "x"}`), slot("body"), slot("nope")]
+  expect send(screen(`"pl"`, slots).put("one_language", true))
+    == `{"id":1,"status":"ok","language":"pl","messages":[`
+      + `{"status":"refused","reason":"too_long","shortest":10},`
+      + `{"status":"refused","reason":"not_a_number","value":"n"},`
+      + `{"status":"ok","text":"22 pliki","language":"pl","fallbacks":["shared_wording"]},`
+      + `{"status":"refused","reason":"no_wording"}]}`
+}
+
+test "a repeated key counts once, and the earliest stop wins a tie" {
+  expect in_one_language(`"pl"`, "promo footer footer")
+    == ["pl", "Rabat | pl | shared_wording", "not_in_language", "not_in_language"]
+  expect in_one_language(`"pl"`, "nope") == ["pl", "no_wording"]
+}
+
+test "a key that only other stops have is refused" {
+  expect in_one_language(`"pl"`, "promo footer button") == [
+    "en",
+    "not_in_language",
+    "Help | en | other_language shared_wording",
+    "Open Elm | en | other_language shared_wording missing_term",
+  ]
+}
+
+test "a key that no stop has is refused as it would be alone" {
+  // The screen's stop has no wording for the button, and the default's lacks its term.
+  expect in_one_language(`"zh-TW"`, "subject button", elm_file.replace("plain", "short"))
+    == ["zh-Hant", "Ola，歡迎 | zh-Hant | related_language shared_wording", "missing_term"]
+}
+
+test "a missing term counts at any earlier stop, even after one that has the key" {
+  expect in_one_language(`["pt", "pl"]`, "button footer")[1]
+    == "Open Elm | en | other_language shared_wording missing_term screen_language"
+}
+
+test "a Chinese screen in one language has one script" {
+  expect in_one_language(`"zh-TW"`, "subject footer") == [
+    "en",
+    "Hi, Ola | en | other_language shared_wording screen_language",
+    "Help | en | other_language shared_wording",
+  ]
+  expect in_one_language(`["zh-TW", "zh-CN"]`, "subject footer") == [
+    "zh-Hans",
+    "Ola，欢迎 | zh-Hans | other_language shared_wording screen_language",
+    "帮助 | zh-Hans | other_language shared_wording",
+  ]
+}
+
+test "one_language is true or false, and is only for a screen" {
+  expect_bad_request(
+    screen(`"pl"`, [slot("body")]).raw("one_language", each(`"yes"`, "1", "null")),
+    "one_language",
+  )
+  expect_bad_request(single(`"pl"`, "body").put("one_language", each(true, false)), "one_language")
 }

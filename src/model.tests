@@ -224,7 +224,7 @@ fn brand_json(edit rng: Rng, brand: Brand) -> Text {
 
 data Item { key: Text, values: Map<Text, Text>, max_length: Int }
 
-type Asked = single(Item) | screen(values: Map<Text, Text>, items: List<Item>)
+type Asked = single(Item) | screen(values: Map<Text, Text>, items: List<Item>, one_language: Bool?)
 
 // `id` is written as JSON, and `reader` has the reader's languages, best first.
 data Question { id: Text?, reader: List<Language>, asked: Asked }
@@ -308,24 +308,52 @@ fn Filled.add(edit self, scope: Scope, pieces: [Piece]) fails Refused {
   }
 }
 
-// Returns the members of the reply that follow its status.
-fn message(common: [Section], brand: Brand, reader: [Language], item: Item) -> Text fails Refused {
+// What one stop makes of a key. `found` is the section that has its wording, if the stop has it.
+data Tried { sections: List<Section>, found: Section?, has_passed_over: Bool }
+
+fn try_stop(common: [Section], brand: Brand, stop: Language, key: Str) -> Tried {
+  sections = [brand.sections[..], common].flat_map(book => {
+    stop.with_parents().flat_map(language => book.filter(section => section.language == language))
+  })
+
   var has_passed_over = false
-  for stop in route(brand, reader) {
-    sections = [brand.sections[..], common].flat_map(book => {
-      stop.with_parents().flat_map(language => book.filter(section => section.language == language))
-    })
-
-    for section in sections.filter(each => each.messages.has(item.key)) {
-      scope = Scope { sections, language: section.language, values: item.values }
-      if scope.has_terms(section.messages[item.key][0]) {
-        return fitted(section, scope, reader[0], item, has_passed_over)
-      }
-
-      has_passed_over = true
+  for section in sections.filter(each => each.messages.has(key)) {
+    scope = Scope { sections, language: section.language, values: Map() }
+    if scope.has_terms(section.messages[key][0]) {
+      return Tried { sections, found: section, has_passed_over }
     }
+
+    has_passed_over = true
   }
 
+  Tried { sections, found: none, has_passed_over }
+}
+
+fn screen_stop(common: [Section], brand: Brand, reader: [Language], items: [Item]) -> Language {
+  stops = route(brand, reader)
+  asked = keys.filter(key => items.any(item => item.key == key))
+  scores =
+    stops.map(stop => asked.count(key => try_stop(common, brand, stop, key).found is not none))
+  stops[scores.find(scores.sorted()[scores.size - 1]) else panic("the best score is a score")]
+}
+
+// Returns the members of the reply that follow its status. `only` is the screen's stop, if any.
+fn message(common: [Section], brand: Brand, reader: [Language], only: Language?, item: Item) -> Text
+    fails Refused {
+  var has_passed_over = false, was_elsewhere = false
+  for stop in route(brand, reader) {
+    tried = try_stop(common, brand, stop, item.key)
+    if tried.has_passed_over { has_passed_over = true }
+    section = tried.found else continue
+    if only is none or only == stop {
+      scope = Scope { sections: tried.sections, language: section.language, values: item.values }
+      return fitted(section, scope, reader[0], item, has_passed_over, was_elsewhere)
+    }
+
+    was_elsewhere = true
+  }
+
+  if was_elsewhere { fail Refused { reason: "not_in_language" } }
   fail Refused { reason: if has_passed_over { "missing_term" } else { "no_wording" } }
 }
 
@@ -335,6 +363,7 @@ fn fitted(
   first: Language,
   item: Item,
   has_passed_over: Bool,
+  was_elsewhere: Bool,
 ) -> Text {
   var usable = List<(Int, Filled)>()
   for index, version in section.messages[item.key] {
@@ -356,6 +385,7 @@ fn fitted(
     ("shared_term", filled.has_shared_term),
     ("missing_term", has_passed_over or at != index),
     ("shorter_version", index > 0),
+    ("screen_language", was_elsewhere),
   ]
   used = fallbacks.filter(each => each.1).map(each => json.quote(each.0)).join(",")
   `"text":`
@@ -368,8 +398,14 @@ fn fitted(
 }
 
 // Returns the members of a message's reply, apart from the id.
-fn outcome(common: [Section], brand: Brand, reader: [Language], item: Item) -> Text {
-  members = message(common, brand, reader, item) catch refused {
+fn outcome(
+  common: [Section],
+  brand: Brand,
+  reader: [Language],
+  only: Language?,
+  item: Item,
+) -> Text {
+  members = message(common, brand, reader, only, item) catch refused {
     return `"status":"refused","reason":` + json.quote(refused.reason) + refused.more
   }
 
@@ -383,17 +419,20 @@ fn screen(
   reader: [Language],
   values: Map<Text, Text>,
   items: [Item],
+  is_one_language: Bool,
 ) -> Text {
+  only: Language? = if is_one_language { screen_stop(common, brand, reader, items) } else { none }
   entries = items.map(item => {
     var alone = copy item
     for name, value in values {
       if not item.values.has(name) { alone.values[name] = value }
     }
 
-    braced(outcome(common, brand, reader, alone))
+    braced(outcome(common, brand, reader, only, alone))
   })
 
-  `"status":"ok","messages":[` + entries.join(",") + "]"
+  language = only.map(stop => `"language":` + json.quote(stop.tag) + ",") else ""
+  `"status":"ok",` + language + `"messages":[` + entries.join(",") + "]"
 }
 
 fn model_reply(common: [Section], brand: Brand, question: Question) -> Text {
@@ -403,8 +442,9 @@ fn model_reply(common: [Section], brand: Brand, question: Question) -> Text {
   }
 
   members = match question.asked {
-    :single(item) => outcome(common, brand, question.reader, item)
-    :screen(values, items) => screen(common, brand, question.reader, values, items)
+    :single(item) => outcome(common, brand, question.reader, none, item)
+    :screen(values, items, one_language) =>
+      screen(common, brand, question.reader, values, items, one_language == true)
   }
 
   braced(`"id":` + id + "," + members)
@@ -438,7 +478,7 @@ fn draw_asked(edit rng: Rng, is_screen: Bool) -> Asked {
 
   var items = List<Item>()
   for _ in 0..=rng.below(5) { items.push(draw_item(edit rng, draw_values(edit rng, 2))) }
-  :screen(draw_values(edit rng, 6), items)
+  :screen(draw_values(edit rng, 6), items, pick<Bool?>(edit rng, [none, false, true, true, true]))
 }
 
 fn draw_question(edit rng: Rng, first: Language, is_screen: Bool) -> Question {
@@ -464,9 +504,11 @@ fn request_json(edit rng: Rng, brand: Str, question: Question) -> Text {
   start = start.text("brand", brand).raw("language", language_json(edit rng, question.reader))
   match question.asked {
     :single(item) => with_item(start, item).finish()
-    :screen(values, items) => start.put("values", values)
-      .raw_list("messages", items.map(item => with_item(json.object(), item).finish()))
-      .finish()
+    :screen(values, items, one_language) => {
+      if one_language is some(flag) { start = start.put("one_language", flag) }
+      messages = items.map(item => with_item(json.object(), item).finish())
+      start.put("values", values).raw_list("messages", messages).finish()
+    }
   }
 }
 
@@ -533,4 +575,5 @@ test "the catalogs that are drawn lead to every fallback and refusal" {
   }
 
   expect alone.has("refused:bad_request")
+  expect on_screens.has("screen_language") and on_screens.has("refused:not_in_language")
 }

@@ -4,7 +4,7 @@ import ./catalog { Catalog }
 import ./compose { Message, Reader, Refusal, Slot }
 import ./language { Preferences, Tag }
 import ./render { Values }
-import ./screen { Entry, Screen, compose_screen, entry_for }
+import ./screen { Entries, Entry, Screen, compose_screen, entry_for }
 
 // The most that UDP carries over IPv4.
 pub const max_reply_size = 65_507
@@ -102,7 +102,7 @@ fn read_id(node: json.Node) -> json.RawJson {
 fn read_request(root: json.Node) -> Request {
   is_screen = root.get("messages") is not none
   if is_screen {
-    root.deny_unknown_names(["id", "brand", "language", "values", "messages"])
+    root.deny_unknown_names(["id", "brand", "language", "values", "messages", "one_language"])
   } else {
     root.deny_unknown_names(["id", "brand", "language", "key", "values", "max_length"])
   }
@@ -121,6 +121,7 @@ fn read_screen(root: json.Node) -> Screen {
       item.deny_unknown_names(["key", "values", "max_length"])
       read_slot(item)
     }),
+    is_one_language: root.get("one_language") is some(flag) and flag.bool(),
   }
 }
 
@@ -156,9 +157,10 @@ fn begin_reply(id: json.RawJson?, status: Str) -> json.Writer {
   reply.text("status", status)
 }
 
-fn screen_reply(id: json.RawJson, entries: [Entry]) -> json.Writer {
-  written = entries.map(entry => entry_reply(none, entry).finish_raw())
-  begin_reply(id, "ok").json_list("messages", written)
+fn screen_reply(id: json.RawJson, entries: Entries) -> json.Writer {
+  var reply = begin_reply(id, "ok")
+  if entries.language is some(stop) { reply = reply.text("language", stop.text) }
+  reply.json_list("messages", entries.list.map(entry => entry_reply(none, entry).finish_raw()))
 }
 
 // A screen's entry is a single message's reply, without the id.
@@ -185,6 +187,7 @@ fn refusal_reply(id: json.RawJson?, refusal: Refusal) -> json.Writer {
     :unknown_brand => refused(id, "unknown_brand")
     :no_wording => refused(id, "no_wording")
     :missing_term => refused(id, "missing_term")
+    :not_in_language => refused(id, "not_in_language")
     :too_long(shortest) => refused(id, "too_long").put("shortest", shortest)
     :bad_value(:missing(name)) => refused(id, "missing_value").text("value", name)
     :bad_value(:not_a_number(name)) => refused(id, "not_a_number").text("value", name)

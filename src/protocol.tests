@@ -227,9 +227,13 @@ test "the examples in the README" {
   ) == `{"id":3,"status":"refused","reason":"too_long","shortest":12}`
 }
 
-test "the screen in the README" {
+test "the screens in the README" {
   expect ask_example(
     `{"id":4,"brand":"nimbus","language":["uk","pl"],"values":{"name":"Ola"},"messages":[{"key":"welcome","max_length":40},{"key":"trial.left","values":{"days":3},"max_length":20}]}`
   )
     == `{"id":4,"status":"ok","messages":[{"status":"ok","text":"Witamy w Nimbusie, Ola!","language":"pl","fallbacks":["other_language","shared_wording"]},{"status":"ok","text":"3 days left","language":"en","fallbacks":["other_language","shared_wording"]}]}`
+  expect ask_example(
+    `{"id":5,"brand":"nimbus","language":["uk","pl"],"one_language":true,"values":{"name":"Ola"},"messages":[{"key":"welcome","max_length":40},{"key":"trial.left","values":{"days":3},"max_length":20}]}`
+  )
+    == `{"id":5,"status":"ok","language":"en","messages":[{"status":"ok","text":"Welcome to Nimbus, Ola!","language":"en","fallbacks":["other_language","shared_wording","screen_language"]},{"status":"ok","text":"3 days left","language":"en","fallbacks":["other_language","shared_wording"]}]}`
 }

@@ -112,11 +112,14 @@ fn draw_wording(edit rng: Rng, languages: [Chinese]) -> json.Writer {
   var wording = json.object()
   for language in languages {
     var section = json.object().raw("numbers", `{"decimal": ".", "group": ","}`)
-    if rng.below(2) == 0 {
-      sentence = language.script + ` {@product.plain}`
-      section = section.object("messages", json.object().text("open", sentence))
+    var messages = json.object()
+    for key in ["open", "save", "quit"] {
+      if rng.below(2) == 0 {
+        messages = messages.text(key, language.script + ` {@product.plain}`)
+      }
     }
 
+    section = section.object("messages", messages)
     if rng.below(2) == 0 {
       term = json.object().text("plain", language.script)
       section = section.object("terms", json.object().object("product", term))
@@ -157,5 +160,37 @@ test "scripts are never mixed, and a reader only gets the other if the brand cho
     expect sentence == reader.script
       or sentence == offered[0].script
       or (source.script == reader.script and sentence == target.script)
+  }
+}
+
+test "a screen in one language has one script, whatever the reader lists" (seed: u64) {
+  var rng = random.new(seed), offered = copy Chinese.all[..], listed = copy Chinese.all[..]
+  rng.shuffle(edit offered)
+  offered.truncate(1 + rng.below(6))
+  rng.shuffle(edit listed)
+  listed.truncate(1 + rng.below(4))
+  common = json.object().object("wording", draw_wording(edit rng, Chinese.all))
+  brand = json.object()
+    .texts("languages", offered.map(language => language.tag))
+    .object("wording", draw_wording(edit rng, offered))
+  slots = ["open", "save", "quit"].map(
+    key => json.object().text("key", key).put("max_length", 40).finish()
+  )
+  datagram = json.object()
+    .put("id", 1)
+    .text("brand", "brand")
+    .texts("language", listed.map(language => language.tag))
+    .put("one_language", true)
+    .raw_list("messages", slots)
+    .finish()
+
+  reply = json.parse(try protocol.answer(catalog_with(brand.finish(), common.finish()), datagram))
+  is_traditional = reply.at("language").text().starts_with("zh-Hant")
+  script = if is_traditional { "Traditional" } else { "Simplified" }
+  for entry in reply.at("messages").items() {
+    text = entry.at("text").as_text() else continue
+    expect text == "{script} {script}"
+    is_reported = entry.at("fallbacks").list(item => item.text()).has("other_language")
+    expect is_reported == (script != listed[0].script)
   }
 }

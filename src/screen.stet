@@ -1,21 +1,52 @@
 // Answers several messages at once, for one reader.
-import ./catalog { Book, Brand }
-import ./compose { Message, Reader, Refusal, Slot, compose }
+import ./catalog { Book, Brand, Source }
+import ./compose { Message, Reader, Refusal, Slot, can_serve, compose }
+import ./language { Tag }
 import ./render { Values }
 
 // `values` serve every slot.
-pub data Screen { values: Values, slots: List<Slot> }
+pub data Screen { values: Values, slots: List<Slot>, is_one_language: Bool }
 
 pub type Entry = answered(Message) | refused(Refusal)
 
-pub fn compose_screen(common: Book, brand: Brand, reader: Reader, screen: Screen) -> List<Entry> {
-  // There's an entry for every message, in order, and it's what that message would get alone.
-  claim result.size == screen.slots.size
-  claim every index, slot in screen.slots {
-    result[index] == entry_for(common, brand, reader, with_values(slot, screen.values))
+// `language` is the screen's stop, if it was asked for in one language.
+pub data Entries { language: Tag?, list: List<Entry> }
+
+pub fn compose_screen(common: Book, brand: Brand, reader: Reader, screen: Screen) -> Entries {
+  // There's an entry for every message, in order. Unless the screen is in one language, it's what
+  // that message would get alone.
+  claim result.list.size == screen.slots.size
+  claim if not screen.is_one_language {
+    every index, slot in screen.slots {
+      result.list[index] == entry_for(common, brand, reader, with_values(slot, screen.values))
+    }
   }
 
-  screen.slots.map(slot => entry_for(common, brand, reader, with_values(slot, screen.values)))
+  screen_stop: Size? = if screen.is_one_language {
+    best_stop(common, brand, reader.route, distinct_keys(screen.slots))
+  } else {
+    none
+  }
+
+  on_screen = Reader { ..reader, screen_stop }
+  Entries {
+    language: screen_stop.map(stop => reader.route[stop]),
+    list: screen.slots.map(
+      slot => entry_for(common, brand, on_screen, with_values(slot, screen.values))
+    ),
+  }
+}
+
+fn distinct_keys(slots: [Slot]) -> List<Text> { Set.of(slots.map(slot => slot.key)).keys() }
+
+// Returns the place of the stop that has the most keys, and the earliest on a tie.
+fn best_stop(common: Book, brand: Brand, route: [Tag], keys: [Text]) -> Size {
+  route.find_max_by(offered => count_served(brand.sources(common, offered), keys))
+    else panic("a route has the brand's default")
+}
+
+fn count_served(sources: [Source], keys: [Text]) -> Int {
+  keys.count(key => can_serve(sources, key))
 }
 
 pub fn entry_for(common: Book, brand: Brand, reader: Reader, slot: Slot) -> Entry {
