@@ -267,3 +267,8 @@ test "one_language is true or false, and is only for a screen" {
   )
   expect_bad_request(single(`"pl"`, "body").put("one_language", each(true, false)), "one_language")
 }
+
+test "a caller who puts one_language on a single message is told what it's for" {
+  expect json.parse(send(single(`"pl"`, "body").put("one_language", true))).at("detail").text()
+    == "\"one_language\": is only for a list of `messages`"
+}

@@ -104,6 +104,10 @@ fn read_request(root: json.Node) -> Request {
   if is_screen {
     root.deny_unknown_names(["id", "brand", "language", "values", "messages", "one_language"])
   } else {
+    if root.get("one_language") is some(flag) {
+      fail flag.error("is only for a list of `messages`")
+    }
+
     root.deny_unknown_names(["id", "brand", "language", "key", "values", "max_length"])
   }
 
