@@ -1,4 +1,4 @@
-// Runs the built server on real sockets, with forty brands, many callers and the largest datagrams.
+// Runs the built server on real sockets, with forty brands, many callers and the largest requests.
 //
 // It starts in an empty folder, with the program's path in PROGRAM and a free port in PORT.
 import exec
@@ -49,7 +49,13 @@ fn connect(port: net.Port) -> net.Socket {
   socket
 }
 
-fn expect_member(socket: net.Socket, datagram: Str, name: Str, expected: Str) {
+// Returns the reply.
+fn expect_member(
+  socket: net.Socket,
+  datagram: Str,
+  name: Str,
+  expected: Str,
+) -> ignorable json.Doc {
   if Udp.write(socket, datagram) is not :sent { panic("couldn't send a request") }
   var reply = List<u8>()
   received = tasks.limit_waits(20s, () => Udp.receive(socket, edit reply, largest_datagram))
@@ -59,6 +65,8 @@ fn expect_member(socket: net.Socket, datagram: Str, name: Str, expected: Str) {
     Log.line("{datagram.first_bytes(200)} got {reply.utf8_lossy().first_bytes(200)}")
     panic("a reply was wrong")
   }
+
+  got
 }
 
 fn ask_for_every_key(port: net.Port, brand: Int) {
@@ -67,6 +75,57 @@ fn ask_for_every_key(port: net.Port, brand: Int) {
     datagram = request(brand, "key{key}", "n", "22", 100)
     expect_member(socket, datagram, "text", "{brand}/{key}: 22 pliki w Marce {brand}")
   }
+}
+
+// As many messages as a screen may have, for a reader with the most tags, each of the longest.
+// Every other brand asks for one language.
+fn screen(brand: Int, key: fn(Int) -> Text, take values: json.Writer, max_length: Int) -> Text {
+  slots = List.filled_by(
+    100,
+    at => json.object().text("key", key(at)).put("max_length", max_length).finish(),
+  )
+  json.object()
+    .text("id", "{brand}/screen")
+    .text("brand", "brand{brand}")
+    .texts("language", List.filled_by(20, at => "pl-{1000 + at}" + "-ab".repeat(31)))
+    .put("one_language", brand % 2 == 0)
+    .object("values", values)
+    .raw_list("messages", slots)
+    .finish()
+}
+
+fn expect_entries(socket: net.Socket, datagram: Str, name: Str, expected: fn(Int) -> Text) {
+  entries = expect_member(socket, datagram, "status", "ok")
+    .at("messages")
+    .list(entry => entry.at(name).text())
+  if entries != List.filled_by(100, at => expected(at)) { panic("a screen's entries were wrong") }
+}
+
+fn ask_for_screen(socket: net.Socket, brand: Int, extra_values: Int) {
+  var values = json.object().put("n", 22)
+  for extra in 0..extra_values { values = values.put("{extra}", 0) }
+  datagram = screen(brand, at => "key{at}", values, 100)
+  expect_entries(socket, datagram, "text", at => "{brand}/{at}: 22 pliki w Marce {brand}")
+}
+
+fn send_largest_screens(port: net.Port, brand: Int) {
+  socket = connect(port)
+  ask_for_screen(socket, brand, extra_values: 6_700)
+
+  room = largest_datagram - screen(brand, _ => "echo", json.object().text("text", ""), 99_999).size
+  text = "ż".repeat(room / 2)
+  expect_entries(
+    socket,
+    screen(brand, _ => "echo", json.object().text("text", text), 1),
+    "reason",
+    _ => "too_long",
+  )
+  expect_member(
+    socket,
+    screen(brand, _ => "echo", json.object().text("text", text), 99_999),
+    "reason",
+    "reply_too_large",
+  )
 }
 
 fn send_largest(port: net.Port) {
@@ -93,6 +152,12 @@ fn main() {
   if Exec.stream(server, :output)?.next() is none { panic("the server didn't start") }
 
   _ = tasks.map_index(brand_count, brand => ask_for_every_key(port, brand))
+  _ = tasks.map_index(
+    brand_count,
+    max_tasks: 8,
+    brand => ask_for_screen(connect(port), brand, extra_values: 0),
+  )
   send_largest(port)
+  for brand in [0, 1] { send_largest_screens(port, brand) }
   if exec.stop(server, :term, 10s) is not :exited(0) { panic("the server didn't stop cleanly") }
 }
