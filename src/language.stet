@@ -109,8 +109,16 @@ pub fn Offer.route(self, wanted: Preferences) -> List<Tag> {
   claim result.has(@languages[0])
 
   // It's each tag's stops in turn and then the default, with each kept in its first place.
-  claim result == first_places(wanted.flat_map(tag => @stops_for(tag)) + [@languages[0]])
+  claim result == with_stops([], wanted.flat_map(tag => @stops_for(tag)) + [@languages[0]])
 
+  // The reader is only sent to a language unrelated to all of theirs by a fallback or the default.
+  claim every stop in result {
+    stop == @languages[0]
+      or any tag in wanted { @is_named(stop, tag.lineage()) or stop.is_related(tag) }
+  }
+
+  prove wanted.flat_map(tag => @stops_for(tag))
+    == @stops_for(wanted[0]) + wanted[1..].flat_map(tag => @stops_for(tag))
   var route = List<Tag>()
   add_stops(edit route, wanted.flat_map(tag => @stops_for(tag)) + [@languages[0]])
   route
@@ -150,16 +158,23 @@ fn Offer.stops_for(self, wanted: Tag) -> List<Tag> {
 }
 
 fn add_stops(edit route: List<Tag>, tags: [Tag]) {
+  claim route == with_stops(old route, tags)
   claim route.size >= (old route).size and route[..(old route).size] == old route
+  claim if (old route).is_empty() { route.first() == tags.first() }
   claim every tag in tags { route.has(tag) }
   claim every stop in route { (old route).has(stop) or tags.has(stop) }
 
-  for tag in tags { route.push_unique(tag) }
+  for at, tag in tags {
+    invariant route == with_stops(old route, tags[..at])
+
+    route.push_unique(tag)
+  }
 }
 
-spec fn first_places(tags: [Tag]) -> [Tag] {
-  last = tags.last() else return []
-  before = first_places(tags[..tags.size - 1])
+// `route` followed by those of `tags` that aren't on it yet, in order.
+spec fn with_stops(route: [Tag], tags: [Tag]) -> [Tag] {
+  last = tags.last() else return route
+  before = with_stops(route, tags[..tags.size - 1])
   if before.has(last) { before } else { before + [last] }
 }
 

@@ -28,12 +28,13 @@ pub fn answer(catalog: Catalog, datagram: [u8]) -> Text? {
   claim if read_datagram(datagram) is some(:request(id, request)) {
     written = match catalog.brand(request.brand) {
       none => refusal_reply(id, :unknown_brand)
-      some(brand) => {
-        reader = Reader(brand.offer, request.languages)
-        match request.content {
-          :single(slot) => entry_reply(id, entry_for(catalog.common, brand, reader, slot))
-          :screen(screen) => screen_reply(id, compose_screen(catalog.common, brand, reader, screen))
-        }
+      some(brand) => match request.content {
+        :single(slot) => entry_reply(
+          id,
+          entry_for(catalog.common, brand, Reader(brand.offer, request.languages), slot),
+        )
+        :screen(screen) =>
+          screen_reply(id, compose_screen(catalog.common, brand, request.languages, screen))
       }
     }
 
@@ -60,10 +61,13 @@ pub proof fn other_brands_make_no_difference(a: Catalog, b: Catalog, datagram: [
 
 fn answer_request(catalog: Catalog, id: json.RawJson, request: Request) -> json.Writer {
   brand = catalog.brand(request.brand) else return refusal_reply(id, :unknown_brand)
-  reader = Reader(brand.offer, request.languages)
   match request.content {
-    :single(slot) => entry_reply(id, entry_for(catalog.common, brand, reader, slot))
-    :screen(screen) => screen_reply(id, compose_screen(catalog.common, brand, reader, screen))
+    :single(slot) => entry_reply(
+      id,
+      entry_for(catalog.common, brand, Reader(brand.offer, request.languages), slot),
+    )
+    :screen(screen) =>
+      screen_reply(id, compose_screen(catalog.common, brand, request.languages, screen))
   }
 }
 

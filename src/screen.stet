@@ -1,7 +1,7 @@
 // Answers several messages at once, for one reader.
 import ./catalog { Book, Brand, Source }
 import ./compose { Message, Reader, Refusal, Slot, can_serve, compose }
-import ./language { Tag }
+import ./language { Preferences, Tag }
 import ./render { Values }
 
 // `values` serve every slot.
@@ -12,16 +12,18 @@ pub type Entry = answered(Message) | refused(Refusal)
 // `language` is the screen's stop, if it was asked for in one language.
 pub data Entries { language: Tag?, list: List<Entry> }
 
-pub fn compose_screen(common: Book, brand: Brand, reader: Reader, screen: Screen) -> Entries {
+pub fn compose_screen(common: Book, brand: Brand, wanted: Preferences, screen: Screen) -> Entries {
   // There's an entry for every message, in order. Unless the screen is in one language, it's what
   // that message would get alone.
   claim result.list.size == screen.slots.size
   claim if not screen.is_one_language {
     every index, slot in screen.slots {
-      result.list[index] == entry_for(common, brand, reader, with_values(slot, screen.values))
+      result.list[index]
+        == entry_for(common, brand, Reader(brand.offer, wanted), with_values(slot, screen.values))
     }
   }
 
+  reader = Reader(brand.offer, wanted)
   screen_stop: Size? = if screen.is_one_language {
     best_stop(common, brand, reader.route, distinct_keys(screen.slots))
   } else {
