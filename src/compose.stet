@@ -74,6 +74,11 @@ pub fn compose(common: Book, brand: Brand, reader: Reader, slot: Slot) -> Messag
       and result.fallbacks.has(:shorter_version) == (index > 0)
   }
 
+  // On a screen in one language, the text is in the language of the screen's stop, or in a parent.
+  claim if succeeds and reader.screen_stop is some(stop) {
+    reader.route[stop].lineage().has(result.language)
+  }
+
   // A change of language is reported exactly when there was one.
   claim if succeeds {
     (result.language != reader.language)
@@ -160,6 +165,41 @@ fn fallbacks_used(wanted: Tag, choice: Choice, fitted: Fitted) -> List<Fallback>
 fn choose_for(common: Book, brand: Brand, reader: Reader, key: Str) -> Choice fails Refusal {
   from common, brand
 
+  claim if reader.screen_stop is none {
+    if succeeds {
+      identical(result, choose(common, brand, reader.route, key)) and not result.is_for_screen
+    }
+  }
+
+  claim if reader.screen_stop is none and fails refusal {
+    choose(common, brand, reader.route, key) fails refusal
+  }
+
+  // The wording and the terms are what a route of just the screen's stop would give.
+  claim if succeeds and reader.screen_stop is some(at) {
+    alone = choose(common, brand, reader.route[at..=at], key)
+    identical(result.source, alone.source)
+      and identical(result.wording, alone.wording)
+      and identical(result.sources, brand.sources(common, reader.route[at]))
+  }
+
+  // It says whether an earlier stop has the key, and whether any up to this one skips wording.
+  claim if succeeds and reader.screen_stop is some(at) {
+    result.is_for_screen == any_serves(common, brand, reader.route[..at], key)
+      and result.has_passed_over
+        == any offered in reader.route[..=at] { skips_wording(brand.sources(common, offered), key) }
+  }
+
+  // It only refuses a key that the screen's stop doesn't have, and it gives the true reason.
+  claim if fails refusal and reader.screen_stop is some(at) {
+    not any_serves(common, brand, reader.route[at..=at], key)
+      and if any_serves(common, brand, reader.route, key) {
+        refusal == :not_in_language
+      } else {
+        choose(common, brand, reader.route, key) fails refusal
+      }
+  }
+
   stop = reader.screen_stop else return choose(common, brand, reader.route, key)
   here = choose(common, brand, reader.route[stop..=stop], key) catch _ {
     // A key that no stop has is refused as it would be alone.
@@ -177,6 +217,8 @@ fn choose_for(common: Book, brand: Brand, reader: Reader, key: Str) -> Choice fa
 
 // Whether the stop with these sources has the key, with the terms for its full version.
 pub fn can_serve(sources: [Source], key: Str) -> Bool {
+  claim result == any source in sources { serves(source, sources, key) }
+
   sources.any(source => {
     source.section.messages.get(key) is some(wording) and wording.versions[0].is_usable(sources)
   })
@@ -185,6 +227,8 @@ pub fn can_serve(sources: [Source], key: Str) -> Bool {
 // Whether the stop with these sources passes over any wording, which it does just if the first that
 // it tries lacks a term.
 fn passes_over(sources: [Source], key: Str) -> Bool {
+  claim result == skips_wording(sources, key)
+
   sources.first_where(source => source.section.messages.has(key)) is some(first)
     and not first.section.messages[key].versions[0].is_usable(sources)
 }
@@ -247,6 +291,14 @@ fn choose(common: Book, brand: Brand, route: [Tag], key: Str) -> Choice fails Re
 
 spec fn serves(source: Source, sources: [Source], key: Str) -> Bool {
   source.section.messages.get(key) is some(wording) and has_terms(wording.versions[0], sources)
+}
+
+// Whether a stop comes to wording that it can't use, before any that it can.
+spec fn skips_wording(sources: [Source], key: Str) -> Bool {
+  any at, source in sources {
+    source.section.messages.has(key)
+      and every tried in sources[..=at] { not serves(tried, sources, key) }
+  }
 }
 
 spec fn has_terms(version: Version, sources: [Source]) -> Bool {

@@ -23,6 +23,24 @@ pub fn compose_screen(common: Book, brand: Brand, wanted: Preferences, screen: S
     }
   }
 
+  // A screen in one language names the best stop on the route, and every entry is made there.
+  claim (result.language is not none) == screen.is_one_language
+  claim if result.language is some(language) {
+    route = brand.offer.route(wanted)
+    stop = best_stop(common, brand, route, distinct_keys(screen.slots))
+    at_stop = Reader { language: wanted[0], route, screen_stop: stop }
+    language == route[stop] and every index, slot in screen.slots {
+      result.list[index] == entry_for(common, brand, at_stop, with_values(slot, screen.values))
+    }
+  }
+
+  // So it never mixes languages. Each text is in the one that the reply names, or in a parent.
+  claim if result.language is some(language) {
+    every entry in result.list {
+      if entry is :answered(message) { language.lineage().has(message.language) }
+    }
+  }
+
   reader = Reader(brand.offer, wanted)
   screen_stop: Size? = if screen.is_one_language {
     best_stop(common, brand, reader.route, distinct_keys(screen.slots))
@@ -39,10 +57,24 @@ pub fn compose_screen(common: Book, brand: Brand, wanted: Preferences, screen: S
   }
 }
 
-fn distinct_keys(slots: [Slot]) -> List<Text> { Set.of(slots.map(slot => slot.key)).keys() }
+fn distinct_keys(slots: [Slot]) -> List<Text> {
+  claim result.all_distinct(key => key)
+  claim every key: Text {
+    result.has(key) == any slot in slots { slot.key == key }
+  }
+
+  Set.of(slots.map(slot => slot.key)).keys()
+}
 
 // Returns the place of the stop that has the most keys, and the earliest on a tie.
 fn best_stop(common: Book, brand: Brand, route: [Tag], keys: [Text]) -> Size {
+  claim result < route.size
+  claim every index, offered in route {
+    count = keys.count(key => can_serve(brand.sources(common, offered), key))
+    most = keys.count(key => can_serve(brand.sources(common, route[result]), key))
+    if index < result { count < most } else { count <= most }
+  }
+
   route.find_max_by(offered => count_served(brand.sources(common, offered), keys))
     else panic("a route has the brand's default")
 }
