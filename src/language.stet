@@ -164,11 +164,7 @@ fn add_stops(edit route: List<Tag>, tags: [Tag]) {
   claim every tag in tags { route.has(tag) }
   claim every stop in route { (old route).has(stop) or tags.has(stop) }
 
-  for at, tag in tags {
-    invariant route == with_stops(old route, tags[..at])
-
-    route.push_unique(tag)
-  }
+  for tag in tags { route.push_unique(tag) }
 }
 
 // `route` followed by those of `tags` that aren't on it yet, in order.
