@@ -1,7 +1,7 @@
 # Notes
 
 ## Open questions about the spec
-- Should a message that would get `reply_too_large` alone spoil its screen? An entry is what its message would get alone, but `reply_too_large` is a refusal of the whole request. For now the whole screen is refused, so no entry ever has that reason.
+None.
 
 ## Rules that must always hold
 1. One brand's private wording never appears in another's message, and no reply to one brand depends on another's file.
@@ -18,10 +18,15 @@
 12. On any other screen, each entry is just what its message would get alone, whatever else is on the screen.
 13. A screen's reply has an entry for every message, in order, or has none.
 14. Every rule for a message holds for an entry.
+15. A message that would be `reply_too_large` alone refuses its whole screen, and no entry has that reason.
+16. A message that doesn't ask for capitals gets the same answer whether or not others on its screen do. The one limit is rule 13: capitals can take more bytes, and a screen that they push past a datagram is refused whole.
+17. Asking for capitals never changes the language that a message comes in.
 
 ## Other rules
 - There are no credentials. Any caller that the server answers may ask for any brand.
 - Space is measured in characters as a reader counts them (grapheme clusters), and not in bytes, columns or pixels.
+- A message in capitals is measured in capitals, so "Schließen" needs 10 characters. It may then take a shorter version, which the reply names, or be `too_long`, with a `shortest` that would do for capitals.
+- Capitals follow Unicode's full upper-case mapping, but for `i`, which becomes `İ` in a text whose tag begins with the subtag `tr` or `az`, whatever its script or region. That covers the text's terms and values, so "iFir" is "İFİR" in a Turkish sentence.
 - A value isn't screened, so it may have line breaks, direction marks or thousands of accents on one letter.
 - The reader's language comes before the brand's voice. Shared Polish wording is used before the brand's own English, and the reply says so.
 - Another language never stands in for a message that's too long. Only the shorter versions that are listed with the selected wording count as approved.
@@ -41,5 +46,5 @@
 - An `=` label is a mistake in a select, and so is an exact count that's too large to be a number.
 - A link that leads out of the catalog's folder stops the server from starting.
 - A screen in one language names `screen_language` whenever an earlier stop has the key, even if both stops draw on the same parent and the text comes out the same.
-- `values` may be `null`, in a request or in a screen's message, which is the same as leaving it out. `one_language` can't be `null`, and nor can a `key` or a `max_length` stand beside `messages` as `null`.
+- `values` may be `null`, in a request or in a screen's message, which is the same as leaving it out. `one_language` and `capitals` can't be `null`, and nor can a `key` or a `max_length` stand beside `messages` as `null`.
 - A request with an unknown member is refused. One that repeats a name isn't taken for JSON, and gets no reply.
