@@ -1,5 +1,6 @@
 // Language tags, such as pl, pt-BR and sr-Latn-RS.
 import json
+import unicode
 
 const max_tag_size = 100
 
@@ -91,6 +92,12 @@ pub fn Tag.lineage(self) -> List<Tag> {
   }
 
   tags
+}
+
+// Returns a text in this language in capitals. Turkish and Azerbaijani, in any script or region,
+// keep the dot on an i. No other language has a rule of its own.
+pub fn Tag.capitals(self, text: Str) -> Text {
+  if @base() is "tr" | "az" { unicode.upper(text.replace("i", "İ")) } else { unicode.upper(text) }
 }
 
 // The languages that a reader reads, best first.

@@ -136,3 +136,26 @@ test "a parent that's already a stop stays before a later tag's fallbacks" {
   expect texts(offer.route([tag("es-UY")])) == "pt es en"
   expect texts(offer.route([tag("es-ES"), tag("es-UY")])) == "es pt en"
 }
+
+test "capitals follow Unicode's full mapping, and leave what has none" {
+  (written, expected) = each(
+    ("Schließen", "SCHLIESSEN"),
+    ("ﬁle ŉ ǆ ǅ", "FILE ʼN Ǆ Ǆ"),
+    ("Κλείσιμο ς ᾳ", "ΚΛΕΊΣΙΜΟ Σ ΑΙ"),
+    ("żółw z\u{307} ёж 𐐨", "ŻÓŁW Z\u{307} ЁЖ 𐐀"),
+    ("閉じる 1,5 🇵🇱 \u{0}\n", "閉じる 1,5 🇵🇱 \u{0}\n"),
+    ("", ""),
+  )
+  expect tag(each("en", "de", "el")).capitals(written) == expected
+}
+
+test "every variety of Turkish and Azerbaijani keeps the dot on an i" {
+  language = tag(each("tr", "TR_cy", "az", "az-AZ", "az-Latn", "az-Cyrl-AZ"))
+  expect language.capitals("i ı İ I î iki") == "İ I İ I Î İKİ"
+  expect language.capitals("Schließen ﬁ ί") == "SCHLİESSEN FI Ί"
+}
+
+test "no other language has a rule of its own" {
+  language = tag(each("en", "en-TR", "ku-TR", "ru-AZ", "trv", "azb", "crh", "kk", "lt", "nl"))
+  expect language.capitals("i ı İ I i\u{307} ij") == "I I İ I I\u{307} IJ"
+}
