@@ -10,7 +10,7 @@ import ./render {
 }
 
 // A place for one message.
-pub data Slot { key: Text, values: Values, max_length: Size }
+pub data Slot { key: Text, values: Values, max_length: Size, is_capitals: Bool }
 
 // `language` is the reader's first. On a screen in one language, `screen_stop` is the place on the
 // route where every message has to be made.
@@ -63,14 +63,16 @@ pub fn compose(common: Book, brand: Brand, reader: Reader, slot: Slot) -> Messag
 
   // The text is all of one rendered version of a wording, which is filed under the slot's key,
   // in the language that the reply names, by the owner that it names. It was rendered by that
-  // language's rules, and it's the full version unless the reply says otherwise.
+  // language's rules, and it's the full version unless the reply says otherwise. It's in that
+  // language's capitals if the slot asks for them, and otherwise as it was written.
   claim if succeeds {
     book = if result.fallbacks.has(:shared_wording) { common } else { brand.book }
     wording = book[result.language].messages[slot.key]
     sources = choose_for(common, brand, reader, slot.key).sources
     context = Context { language: result.language, sources, values: slot.values }
-    index = fit(wording, context, slot.max_length).index
-    result.text == render(wording.versions[index].template, context).text
+    index = fit(wording, context, slot.max_length, slot.is_capitals).index
+    written = render(wording.versions[index].template, context).text
+    result.text == (if slot.is_capitals { result.language.capitals(written) } else { written })
       and result.fallbacks.has(:shorter_version) == (index > 0)
   }
 
@@ -96,12 +98,12 @@ pub fn compose(common: Book, brand: Brand, reader: Reader, slot: Slot) -> Messag
   claim if succeeds {
     choice = choose_for(common, brand, reader, slot.key)
     context = Context { language: result.language, sources: choice.sources, values: slot.values }
-    index = fit(choice.wording, context, slot.max_length).index
+    index = fit(choice.wording, context, slot.max_length, slot.is_capitals).index
     used = choice.wording.versions[index].template
     result.language == choice.source.language
       and result.fallbacks.has(:shared_wording) == choice.source.is_shared
       and result.fallbacks.has(:screen_language) == choice.is_for_screen
-      and result.text.bytes == whole_text(used, context)
+      and render(used, context).text.bytes == whole_text(used, context)
       and result.fallbacks.has(:shared_term) == uses_shared_term(used, context)
       and result.fallbacks.has(:missing_term)
         == (choice.has_passed_over or any version in choice.wording.versions[..index] {
@@ -119,7 +121,7 @@ pub fn compose(common: Book, brand: Brand, reader: Reader, slot: Slot) -> Messag
         values: slot.values,
       }
 
-      fit(choice.wording, context, slot.max_length) fails refusal
+      fit(choice.wording, context, slot.max_length, slot.is_capitals) fails refusal
     } else {
       choose_for(common, brand, reader, slot.key) fails refusal
     }
@@ -128,7 +130,7 @@ pub fn compose(common: Book, brand: Brand, reader: Reader, slot: Slot) -> Messag
   choice = choose_for(common, brand, reader, slot.key)
   language = choice.source.language
   context = Context { language, sources: choice.sources, values: slot.values }
-  fitted = fit(choice.wording, context, slot.max_length)
+  fitted = fit(choice.wording, context, slot.max_length, slot.is_capitals)
   Message {
     text: fitted.rendered.text,
     language,
@@ -321,10 +323,12 @@ spec fn any_has_key(common: Book, brand: Brand, stops: [Tag], key: Str) -> Bool 
 }
 
 // Every version is filled in, so that a caller hears of a bad value whatever space it has.
-fn fit(wording: Wording, context: Context, max_length: Size) -> Fitted fails Refusal {
+// Capitals can be longer, as SS is for ß, so a version is measured as it would be sent.
+fn fit(wording: Wording, context: Context, max_length: Size, is_capitals: Bool) -> Fitted
+    fails Refusal {
   claim if succeeds {
     result.index < wording.versions.size
-      and result.rendered == render(wording.versions[result.index].template, context)
+      and result.rendered == draft(wording.versions[result.index], context, is_capitals)
       and unicode.grapheme_count(result.rendered.text) <= max_length
   }
 
@@ -336,18 +340,22 @@ fn fit(wording: Wording, context: Context, max_length: Size) -> Fitted fails Ref
   // A message is only shortened, or refused as too long, if nothing before that would do.
   claim if succeeds {
     every index in 0..result.index {
-      not would_do(draft(wording.versions[index], context), max_length)
+      not would_do(draft(wording.versions[index], context, is_capitals), max_length)
     }
   }
 
   claim if fails :too_long(_) {
-    every version in wording.versions { not would_do(draft(version, context), max_length) }
+    every version in wording.versions {
+      not would_do(draft(version, context, is_capitals), max_length)
+    }
   }
 
   // The space that a refusal names would do, and no less would.
   claim if fails :too_long(space) {
-    (any version in wording.versions { would_do(draft(version, context), space) })
-      and every version in wording.versions { not would_do(draft(version, context), space - 1) }
+    (any version in wording.versions { would_do(draft(version, context, is_capitals), space) })
+      and every version in wording.versions {
+        not would_do(draft(version, context, is_capitals), space - 1)
+      }
   }
 
   // The only other refusal is for a value that a usable version needs, and that's never overlooked.
@@ -364,7 +372,7 @@ fn fit(wording: Wording, context: Context, max_length: Size) -> Fitted fails Ref
     }
   }
 
-  drafts = wording.versions.map(version => draft(version, context))
+  drafts = wording.versions.map(version => draft(version, context, is_capitals))
   for index, each in drafts {
     if each is some(rendered) and length(rendered.text) <= max_length {
       return Fitted { index, rendered, has_passed_over: drafts[..index].has(none) }
@@ -379,13 +387,20 @@ spec fn would_do(filled: Rendered?, max_length: Int) -> Bool {
 }
 
 // Returns none if the brand lacks one of the version's terms.
-fn draft(version: Version, context: Context) -> Rendered? fails Refusal {
+fn draft(version: Version, context: Context, is_capitals: Bool) -> Rendered? fails Refusal {
   claim if succeeds { (result is not none) == version.is_usable(context.sources) }
 
-  claim if succeeds and result is some(rendered) { rendered == render(version.template, context) }
+  claim if succeeds and result is some(rendered) {
+    written = render(version.template, context)
+    rendered.has_shared_term == written.has_shared_term
+      and rendered.text
+        == if is_capitals { context.language.capitals(written.text) } else { written.text }
+  }
 
   if not version.is_usable(context.sources) { return none }
-  render(version.template, context) catch problem { fail :bad_value(problem) }
+  var rendered = render(version.template, context) catch problem { fail :bad_value(problem) }
+  if is_capitals { rendered.text = context.language.capitals(rendered.text) }
+  rendered
 }
 
 // An accented letter or an emoji counts once, however many code points it has.

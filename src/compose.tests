@@ -77,7 +77,7 @@ fn ask(
 ) -> Text {
   common = loading.parse_shared(shared_file)
   brand = loading.parse_brand("acme", brand_file, common)
-  slot = Slot { key, values: Map.of_pairs([("n", n)]), max_length }
+  slot = Slot { key, values: Map.of_pairs([("n", n)]), max_length, is_capitals: false }
   message = compose(common, brand, Reader(brand.offer, [tag(language)]), slot)
   "{message.text} | {message.language.text} | {message.fallbacks.map(each => each.name).join(" ")}"
 }

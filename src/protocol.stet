@@ -106,13 +106,17 @@ fn read_id(node: json.Node) -> json.RawJson {
 fn read_request(root: json.Node) -> Request {
   is_screen = root.get("messages") is not none
   if is_screen {
+    if root.get("capitals") is some(flag) {
+      fail flag.error("is for one message, and can't stand beside `messages`")
+    }
+
     root.deny_unknown_names(["id", "brand", "language", "values", "messages", "one_language"])
   } else {
     if root.get("one_language") is some(flag) {
       fail flag.error("is only for a list of `messages`")
     }
 
-    root.deny_unknown_names(["id", "brand", "language", "key", "values", "max_length"])
+    root.deny_unknown_names(["id", "brand", "language", "key", "values", "max_length", "capitals"])
   }
 
   Request {
@@ -126,7 +130,7 @@ fn read_screen(root: json.Node) -> Screen {
   Screen {
     values: read_values(root.at("values")),
     slots: root.at("messages").list(min_items: 1, max_items: max_messages, item => {
-      item.deny_unknown_names(["key", "values", "max_length"])
+      item.deny_unknown_names(["key", "values", "max_length", "capitals"])
       read_slot(item)
     }),
     is_one_language: root.get("one_language") is some(flag) and flag.bool(),
@@ -138,6 +142,7 @@ fn read_slot(node: json.Node) -> Slot {
     key: node.at("key").text(),
     values: read_values(node.at("values")),
     max_length: node.at("max_length").decode_strict<Size>(),
+    is_capitals: node.get("capitals") is some(flag) and flag.bool(),
   }
 }
 

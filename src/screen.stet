@@ -95,6 +95,7 @@ pub fn entry_for(common: Book, brand: Brand, reader: Reader, slot: Slot) -> Entr
 // Returns the slot as it would be asked for alone.
 fn with_values(slot: Slot, screen_values: Values) -> Slot {
   claim result.key == slot.key and result.max_length == slot.max_length
+  claim result.is_capitals == slot.is_capitals
 
   // The slot's own value wins, and the screen's serves if it has none.
   claim every name: Text {
@@ -103,5 +104,5 @@ fn with_values(slot: Slot, screen_values: Values) -> Slot {
 
   var values = copy screen_values
   for name, value in slot.values { values[name] = value }
-  Slot { key: slot.key, values, max_length: slot.max_length }
+  Slot { key: slot.key, values, max_length: slot.max_length, is_capitals: slot.is_capitals }
 }
