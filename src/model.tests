@@ -20,6 +20,9 @@ table Language | tag: Str         | family: Str | forms: Str           | chosen:
   pt_pt        | "pt-PT"          | "pt"        | "one many other"     | "other one other other other other"
   sr           | "sr"             | "sr"        | "one few other"      | "other one few one few other"
   sr_latn      | "sr-Latn"        | "sr-Latn"   | "one few other"      | "other one few one few other"
+  tr           | "tr"             | "tr"        | "one other"          | "other one other other other other"
+  tr_cy        | "tr-CY"          | "tr"        | "one other"          | "other one other other other other"
+  az_latn      | "az-Latn"        | "az-Latn"   | "one other"          | "other one other other other other"
   zh_hans      | "zh-Hans"        | "zh-Hans"   | "other"              | "other other other other other other"
   zh_cn        | "zh-Hans-CN"     | "zh-Hans"   | "other"              | "other other other other other other"
   zh_hant      | "zh-Hant"        | "zh-Hant"   | "other"              | "other other other other other other"
@@ -81,7 +84,7 @@ fn draw_pieces(edit rng: Rng, label: Str, depth: Int) -> List<Piece> {
   for _ in 0..=rng.below(3) {
     name = pick<Text>(edit rng, ["a", "b"])
     pieces.push(match rng.below(if depth == 0 { 5 } else { 8 }) {
-      0 | 1 => :words(label + pick<Text>(edit rng, ["", " żółw's ", ` {n} #\`]))
+      0 | 1 => :words(label + pick<Text>(edit rng, ["", " żółw's ", "ßiı", ` {n} #\`]))
       2 => :value
       3 => :number
       4 => :term(name, pick<Text>(edit rng, ["plain", "genitive"]))
@@ -107,7 +110,7 @@ fn draw_section(edit rng: Rng, owner: Str, language: Language) -> Section {
     if rng.below(2) == 0 { continue }
     var forms = Map.of_pairs<Text, Text>([
       ("plain", `{n}` + "{label}{name}"),
-      ("genitive", "{label}{name}'s"),
+      ("genitive", "{label}{name}'s iß"),
       ("gender", pick<Text>(edit rng, ["feminine", "neuter"])),
     ])
     if rng.below(3) == 0 { forms.swap_remove(pick(edit rng, forms.keys())) }
@@ -222,7 +225,7 @@ fn brand_json(edit rng: Rng, brand: Brand) -> Text {
 
 // The model
 
-data Item { key: Text, values: Map<Text, Text>, max_length: Int }
+data Item { key: Text, values: Map<Text, Text>, max_length: Int, capitals: Bool? }
 
 type Asked = single(Item) | screen(values: Map<Text, Text>, items: List<Item>, one_language: Bool?)
 
@@ -308,6 +311,21 @@ fn Filled.add(edit self, scope: Scope, pieces: [Piece]) fails Refused {
   }
 }
 
+// This knows just the letters that are drawn.
+fn in_capitals(text: Str, language: Language) -> Text {
+  text.char_list()
+    .map(letter => match letter {
+      'i' if language is :tr | :tr_cy | :az_latn => "İ"
+      'ı' => "I"
+      'ß' => "SS"
+      'ż' => "Ż"
+      'ó' => "Ó"
+      'ł' => "Ł"
+      else => "{letter}".upper_ascii()
+    })
+    .join("")
+}
+
 // What one stop makes of a key. `found` is the section that has its wording, if the stop has it.
 data Tried { sections: List<Section>, found: Section?, has_passed_over: Bool }
 
@@ -370,6 +388,7 @@ fn fitted(
     if not scope.has_terms(version) { continue }
     var filled = Filled {}
     filled.add(scope, version)
+    if item.capitals == true { filled.text = in_capitals(filled.text, section.language) }
     usable.push((index, filled))
   }
 
@@ -457,7 +476,7 @@ fn draw_values(edit rng: Rng, one_in: Int) -> Map<Text, Text> {
   var values = Map<Text, Text>()
   if rng.below(one_in) > 0 { values["n"] = pick(edit rng, counts + counts + ["many"]) }
   if rng.below(one_in) > 0 {
-    values["v"] = pick<Text>(edit rng, ["1", "", `{n}"#`, "ż".repeat(40)])
+    values["v"] = pick<Text>(edit rng, ["1", "", `{n}"#`, "ż".repeat(40), "ßi".repeat(10)])
   }
 
   values
@@ -468,6 +487,7 @@ fn draw_item(edit rng: Rng, take values: Map<Text, Text>) -> Item {
     key: pick(edit rng, keys),
     values,
     max_length: pick(edit rng, [rng.below(30), rng.below(80), 10_000]),
+    capitals: pick<Bool?>(edit rng, [none, none, false, true, true]),
   }
 }
 
@@ -496,7 +516,9 @@ fn draw_question(edit rng: Rng, first: Language, is_screen: Bool) -> Question {
 }
 
 fn with_item(take start: json.Writer, item: Item) -> json.Writer {
-  start.text("key", item.key).put("values", item.values).put("max_length", item.max_length)
+  members =
+    start.text("key", item.key).put("values", item.values).put("max_length", item.max_length)
+  if item.capitals is some(flag) { members.put("capitals", flag) } else { members }
 }
 
 fn request_json(edit rng: Rng, brand: Str, question: Question) -> Text {
