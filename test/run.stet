@@ -79,11 +79,18 @@ fn ask_for_every_key(port: net.Port, brand: Int) {
 
 // As many messages as a screen may have, for a reader with the most tags, each of the longest.
 // Every other brand asks for one language.
-fn screen(brand: Int, key: fn(Int) -> Text, take values: json.Writer, max_length: Int) -> Text {
-  slots = List.filled_by(
-    100,
-    at => json.object().text("key", key(at)).put("max_length", max_length).finish(),
-  )
+fn screen(
+  brand: Int,
+  key: fn(Int) -> Text,
+  take values: json.Writer,
+  max_length: Int,
+  is_capitals: Bool = false,
+) -> Text {
+  slots = List.filled_by(100, at => {
+    slot = json.object().text("key", key(at)).put("max_length", max_length)
+    if is_capitals { slot.put("capitals", true).finish() } else { slot.finish() }
+  })
+
   json.object()
     .text("id", "{brand}/screen")
     .text("brand", "brand{brand}")
@@ -128,6 +135,21 @@ fn send_largest_screens(port: net.Port, brand: Int) {
   )
 }
 
+// The capital of ΐ has three times its bytes, which is the most that any letter grows.
+fn send_largest_in_capitals(port: net.Port, brand: Int) {
+  socket = connect(port)
+  keyed = screen(brand, at => "key{at}", json.object().put("n", 22), 100, is_capitals: true)
+  expect_entries(socket, keyed, "text", at => "{brand}/{at}: 22 PLIKI W MARCE {brand}")
+
+  text = "\u{390}".repeat((largest_datagram - echoes_in_capitals(brand, "", 99_999).size) / 2)
+  expect_entries(socket, echoes_in_capitals(brand, text, 1), "reason", _ => "too_long")
+  expect_member(socket, echoes_in_capitals(brand, text, 99_999), "reason", "reply_too_large")
+}
+
+fn echoes_in_capitals(brand: Int, text: Str, max_length: Int) -> Text {
+  screen(brand, _ => "echo", json.object().text("text", text), max_length, is_capitals: true)
+}
+
 fn send_largest(port: net.Port) {
   socket = connect(port)
   text = "x".repeat(largest_datagram - request(0, "echo", "text", "", 100_000).size)
@@ -158,6 +180,10 @@ fn main() {
     brand => ask_for_screen(connect(port), brand, extra_values: 0),
   )
   send_largest(port)
-  for brand in [0, 1] { send_largest_screens(port, brand) }
+  for brand in [0, 1] {
+    send_largest_screens(port, brand)
+    send_largest_in_capitals(port, brand)
+  }
+
   if exec.stop(server, :term, 10s) is not :exited(0) { panic("the server didn't stop cleanly") }
 }
