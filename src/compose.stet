@@ -100,10 +100,13 @@ pub fn compose(common: Book, brand: Brand, reader: Reader, slot: Slot) -> Messag
     context = Context { language: result.language, sources: choice.sources, values: slot.values }
     index = fit(choice.wording, context, slot.max_length, slot.is_capitals).index
     used = choice.wording.versions[index].template
+    written = render(used, context).text
     result.language == choice.source.language
       and result.fallbacks.has(:shared_wording) == choice.source.is_shared
       and result.fallbacks.has(:screen_language) == choice.is_for_screen
-      and render(used, context).text.bytes == whole_text(used, context)
+      and written.bytes == whole_text(used, context)
+      and result.text
+        == (if slot.is_capitals { result.language.capitals(written) } else { written })
       and result.fallbacks.has(:shared_term) == uses_shared_term(used, context)
       and result.fallbacks.has(:missing_term)
         == (choice.has_passed_over or any version in choice.wording.versions[..index] {
@@ -135,6 +138,22 @@ pub fn compose(common: Book, brand: Brand, reader: Reader, slot: Slot) -> Messag
     text: fitted.rendered.text,
     language,
     fallbacks: fallbacks_used(reader.language, choice, fitted),
+  }
+}
+
+// Asking for capitals never changes a message's language, and nor do its values or its space.
+pub proof fn capitals_keep_the_language(
+  common: Book,
+  brand: Brand,
+  reader: Reader,
+  a: Slot,
+  b: Slot,
+) {
+  require a.key == b.key
+
+  claim if compose(common, brand, reader, a) returns first
+      and compose(common, brand, reader, b) returns second {
+    first.language == second.language
   }
 }
 

@@ -97,6 +97,12 @@ pub fn Tag.lineage(self) -> List<Tag> {
 // Returns a text in this language in capitals. Turkish and Azerbaijani, in any script or region,
 // keep the dot on an i. No other language has a rule of its own.
 pub fn Tag.capitals(self, text: Str) -> Text {
+  claim if @text.cut('-').0 is "tr" | "az" {
+    result == unicode.upper(text.replace("i", "\u{130}"))
+  } else {
+    result == unicode.upper(text)
+  }
+
   if @base() is "tr" | "az" { unicode.upper(text.replace("i", "İ")) } else { unicode.upper(text) }
 }
 

@@ -159,3 +159,12 @@ test "no other language has a rule of its own" {
   language = tag(each("en", "en-TR", "ku-TR", "ru-AZ", "trv", "azb", "crh", "kk", "lt", "nl"))
   expect language.capitals("i ı İ I i\u{307} ij") == "I I İ I I\u{307} IJ"
 }
+
+test "capitals leave no letter that has a capital, and never lose a Turkish dot" (text: Text) {
+  written = "i{text}ı{text}i"
+  turkish = tag("tr").capitals(written)
+  expect turkish.count("İ") == written.count("i") + written.count("İ")
+  for result in [turkish, tag("en").capitals(written)] {
+    expect result.char_list().all(letter => unicode.upper_char(letter) == letter)
+  }
+}

@@ -57,6 +57,26 @@ pub fn compose_screen(common: Book, brand: Brand, wanted: Preferences, screen: S
   }
 }
 
+// Whichever of a screen's messages ask for capitals, it's made in the same language. An entry is
+// the same unless its own message changes.
+pub proof fn capitals_leave_the_rest_alone(
+  common: Book,
+  brand: Brand,
+  wanted: Preferences,
+  a: Screen,
+  b: Screen,
+) {
+  require identical(a.values, b.values) and a.is_one_language == b.is_one_language
+  require a.slots.map(slot => slot.key) == b.slots.map(slot => slot.key)
+
+  claim if compose_screen(common, brand, wanted, a) returns first
+      and compose_screen(common, brand, wanted, b) returns second {
+    first.language == second.language and every index, slot in a.slots {
+      if identical(slot, b.slots[index]) { first.list[index] == second.list[index] }
+    }
+  }
+}
+
 fn distinct_keys(slots: [Slot]) -> List<Text> {
   claim result.all_distinct(key => key)
   claim every key: Text {
