@@ -237,3 +237,14 @@ test "the screens in the README" {
   )
     == `{"id":5,"status":"ok","language":"en","messages":[{"status":"ok","text":"Welcome to Nimbus, Ola!","language":"en","fallbacks":["other_language","shared_wording","screen_language"]},{"status":"ok","text":"3 days left","language":"en","fallbacks":["other_language","shared_wording"]}]}`
 }
+
+test "the capitals in the README" {
+  expect ask_example(
+    `{"id":6,"brand":"nimbus","language":"pl","key":"files.moved","values":{"count":5},"max_length":40,"capitals":true}`
+  )
+    == `{"id":6,"status":"ok","text":"PRZENIESIONO 5 PLIKÓW DO NISZCZARKI","language":"pl","fallbacks":["shared_wording"]}`
+  expect ask_example(
+    `{"id":7,"brand":"nimbus","language":"en","values":{"name":"Strauß"},"messages":[{"key":"welcome","max_length":26},{"key":"welcome","max_length":26,"capitals":true}]}`
+  )
+    == `{"id":7,"status":"ok","messages":[{"status":"ok","text":"Welcome to Nimbus, Strauß!","language":"en","fallbacks":["shared_wording"]},{"status":"ok","text":"HI, STRAUSS!","language":"en","fallbacks":["shared_wording","shorter_version"]}]}`
+}
