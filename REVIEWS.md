@@ -23,3 +23,23 @@ Each of these was seen, and follows the rules as they're written, but could hurt
 8. **Should a message that shows nothing be refused?** `{name}` with an empty value is `ok`, with an empty text. A version or a term's form that's only a direction mark (U+200E or U+200F) loads, and `Open {@product.plain}` then shows as "Open ".
 
 The owner has settled these already, and they're still so. A value's line breaks and direction overrides pass through. `--check` says nothing of an empty arm ("Przeniesiono  do kosza"), a gender spelled `Feminine` ("Niszczarka jest pusty") or a placeholder inside a term. A count of `2.0` takes "pliku". Any caller that's answered may ask for any brand.
+
+## 2027-01-09, a second review, of 972f6eb
+**No bug found.** This one looked where the review above didn't. All but the first were tried on the built server:
+- Another machine, in a simulated network, with eight kinds of `--allow` and both an IPv4 and an IPv6 socket. It was answered just when it was listed. Badly written networks are refused. No real second machine was tried.
+- Messages as translators and other tools write them: stray spaces, comments, ICU's quoting and `offset`, and nested plurals. Catalogs with `null` or the wrong type in each place, in UTF-16 or Latin-1, or mounted through links as Kubernetes does.
+- `--check` against the server, on 1,000 random brands. Of 99,000 replies, 9,327 said `missing_term`, and `--check` had listed that brand and key each time.
+- A million damaged requests, each followed by a good one. Every good one got the same reply, and memory stayed at 3 MB. The only JSON objects that got no reply repeated a name.
+- A burst of 1,000 requests, which lost none (one of 5,000 lost a quarter), a pause of 35 s, and SIGTERM while loading and while flooded.
+- 5,000 brands, a brand with 500 languages, and a select with 50,000 arms. Each is checked in under a second.
+
+### For the owner to decide
+Each of these was seen, and breaks no written rule. The worst come first, and the numbers go on from the list above.
+
+9. **Should `--check` warn of a `one` arm that leaves out the count?** Russian `one {Удалить 1 файл?}` asks a reader to delete 1 file when there are 21. French `one {Un fichier}` is given for 0.
+10. **Should it warn of `#` straight before a placeholder in a plural?** `{n, plural, one {…} other {Order #{order} has # items}}` gives "Order 24711 has 2 items" for order 4711. Outside a plural, the same words need no backslash.
+11. **Should the server refuse a catalog that's replaced while it loads?** With a link to the catalog moved to a new release during the start, it served the old shared wording, 32 old brands and 8 new ones, and said nothing. Renaming the folder did much the same.
+12. **Should README.md say that apostrophes aren't ICU's?** The syntax looks like ICU's, but `L''adresse de {x}`, as ICU tools write it, loads and gives "L''adresse de Ola".
+13. **Should a repeated key be reported with its place?** The whole report is `brands/b.json: has a duplicate key in an object`, with no key or line, and the server won't start until it's found. A file that isn't UTF-8 gets no place either.
+14. **Is a term that's `null` a mistake?** A brand's `"trash": null` loads as a term with no forms, and hides the shared one, so "Empty Trash" is refused as `missing_term`. `--check` does list it. A `null` form or message stops the server.
+15. **Should a value have a limit of its own?** With example/, a screen of 100 messages in capitals that share a 58 KB value holds up the next caller for 0.3 s. With wording made for the purpose, which used the value 100 times across its versions, the request was stopped after 10 s and got no reply. The server carried on.
