@@ -1,0 +1,82 @@
+// What the brand Ash's readers get, where it offers several varieties of their language.
+import json
+import ./catalog { Catalog }
+import ./loading
+import ./protocol
+
+const shared_file = `
+  {"wording": {
+    "en": {"numbers": {"decimal": ".", "group": ","}, "messages": {"open": "Open", "help": "Help"}},
+    "en-US": {"numbers": {"decimal": ".", "group": ","}, "messages": {"color": "Color"}},
+    "en-GB": {"numbers": {"decimal": ".", "group": ","}, "messages": {"color": "Colour"}},
+    "es": {"numbers": {"decimal": ",", "group": "."}, "messages": {"weight": "{n, number} kg"}},
+    "es-MX": {"numbers": {"decimal": ".", "group": ","}},
+    "zh-Hans": {"numbers": {"decimal": ".", "group": ","}, "messages": {"open": "打开", "help": "帮助"}},
+    "zh-Hant": {"numbers": {"decimal": ".", "group": ","}, "messages": {"open": "開啟"}},
+    "zh-yue": {"numbers": {"decimal": ".", "group": ","}, "messages": {"help": "幫手"}}
+  }}
+  `
+
+const ash_file = `
+  {
+    "languages": ["en-US", "en-GB", "es", "es-MX", "zh-Hans", "zh-Hant", "zh-yue"],
+    "wording": {"es": {"numbers": {"decimal": ",", "group": " "}}}
+  }
+  `
+
+data Files { common: Text = shared_file, ash: Text = ash_file }
+
+// Returns the file with `member` first in the object that's called `name`.
+fn with_member(file: Str, name: Str, member: Str) -> Text {
+  opening = json.quote(name) + `: {`
+  expect file.count(opening) == 1
+  file.replace(opening, "{opening}{member}, ")
+}
+
+// `language` is written as JSON.
+fn request(language: Str) -> json.Writer {
+  json.object().put("id", 1).text("brand", "Ash").raw("language", language)
+}
+
+fn send(take sent: json.Writer, files: Files = Files {}) -> json.Doc {
+  var catalog = Catalog.new(loading.parse_shared(files.common))
+  catalog.add_brand("Ash", loading.parse_brand("Ash", files.ash, catalog.common))
+  json.parse(protocol.answer(catalog, sent.finish()) else panic("there was no reply"))
+}
+
+// Returns the text, its language and the fallbacks.
+fn summary(reply: json.Node) -> Text {
+  fallbacks = reply.at("fallbacks").list(item => item.text()).join(" ")
+  "{reply.at("text").text()} | {reply.at("language").text()} | {fallbacks}"
+}
+
+fn ask(language: Str, key: Str, files: Files = Files {}, values: Str = `{"n": 1234.567}`) -> Text {
+  sent = request(language).text("key", key).put("max_length", 40).raw("values", values)
+  summary(send(sent, files).root())
+}
+
+test "the shared marks for a region beat the brand's for its parent" {
+  expect ask(`"es-MX"`, "weight") == "1,234.567 kg | es | related_language shared_wording"
+}
+
+test "the brand's marks beat the shared ones under the same tag" {
+  expect ask(`"es"`, "weight") == "1 234,567 kg | es | shared_wording"
+  ash = with_member(ash_file, "wording", `"es-MX": {"numbers": {"decimal": ".", "group": " "}}`)
+  expect ask(`"es-MX"`, "weight", Files { ash })
+    == "1 234.567 kg | es | related_language shared_wording"
+}
+
+test "the brand's wording for a parent still comes first, and takes the region's marks" {
+  files = Files {
+    common: with_member(shared_file, "es-MX", `"messages": {"weight": "Son {n, number} kg"}`),
+    ash: with_member(ash_file, "es", `"messages": {"weight": "Pesa {n, number} kg"}`),
+  }
+
+  expect ask(`"es-MX"`, "weight", files) == "Pesa 1,234.567 kg | es | related_language"
+}
+
+test "group_from comes from the same place as the marks, even if it's left out there" {
+  ash = with_member(ash_file, "numbers", `"group_from": 5`)
+  expect ask(`"es"`, "weight", Files { ash }).starts_with("1234,567 kg |")
+  expect ask(`"es-MX"`, "weight", Files { ash }).starts_with("1,234.567 kg |")
+}
