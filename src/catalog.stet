@@ -103,6 +103,22 @@ pub fn number_style(sources: [Source]) -> read NumberStyle? {
   none
 }
 
+// A stop's marks are those of the nearest tag that has any, and at that tag the brand's come first.
+// So a parent's never beat those filed under a nearer tag, whoever filed them.
+pub proof fn marks_are_the_nearest(common: Book, brand: Brand, offered: Tag) {
+  claim if brand.sources(common, offered) returns sources {
+    tags = offered.lineage()
+    match tags.find_where(tag => marks_under(common, brand, tag) is not none) {
+      some(nearest) => number_style(sources) == marks_under(common, brand, tags[nearest])
+      none => number_style(sources) is none
+    }
+  }
+}
+
+spec fn marks_under(common: Book, brand: Brand, tag: Tag) -> NumberStyle? {
+  brand.book.get(tag)?.numbers else common.get(tag)?.numbers
+}
+
 pub data TermText { text: Str, is_shared: Bool }
 
 // All of a term's forms come from the best source that has the term. Filling a gap from the next

@@ -232,8 +232,9 @@ type Asked = single(Item) | screen(values: Map<Text, Text>, items: List<Item>, o
 // `id` is written as JSON, and `reader` has the reader's languages, best first.
 data Question { id: Text?, reader: List<Language>, asked: Asked }
 
-// `sections` are those of one stop on the route, best first, and `language` is the wording's.
-data Scope { sections: List<Section>, language: Language, values: Map<Text, Text> }
+// `sections` are those of one stop on the route, the brand's first, and `language` is the
+// wording's.
+data Scope { stop: Language, sections: List<Section>, language: Language, values: Map<Text, Text> }
 
 data Filled { text: Text = "", has_shared_term: Bool = false }
 
@@ -279,7 +280,11 @@ fn Scope.count(self) -> Size fails Refused {
 }
 
 fn Scope.number(self) -> Text fails Refused {
-  label = @sections.first_where(section => section.has_marks)?.label else panic("there are marks")
+  marked = @stop.with_parents().flat_map(language => {
+    @sections.filter(section => section.language == language and section.has_marks)
+  })
+
+  label = marked[0].label
   counts[@count()].replace("1234", "1,{label}234").replace("1.5", "1.{label}5")
 }
 
@@ -336,7 +341,7 @@ fn try_stop(common: [Section], brand: Brand, stop: Language, key: Str) -> Tried 
 
   var has_passed_over = false
   for section in sections.filter(each => each.messages.has(key)) {
-    scope = Scope { sections, language: section.language, values: Map() }
+    scope = Scope { stop, sections, language: section.language, values: Map() }
     if scope.has_terms(section.messages[key][0]) {
       return Tried { sections, found: section, has_passed_over }
     }
@@ -364,7 +369,13 @@ fn message(common: [Section], brand: Brand, reader: [Language], only: Language?,
     if tried.has_passed_over { has_passed_over = true }
     section = tried.found else continue
     if only is none or only == stop {
-      scope = Scope { sections: tried.sections, language: section.language, values: item.values }
+      scope = Scope {
+        stop,
+        sections: tried.sections,
+        language: section.language,
+        values: item.values,
+      }
+
       return fitted(section, scope, reader[0], item, has_passed_over, was_elsewhere)
     }
 
