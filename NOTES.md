@@ -21,6 +21,7 @@ None.
 15. A message that would be `reply_too_large` alone refuses its whole screen, and no entry has that reason.
 16. A message that doesn't ask for capitals gets the same answer whether or not others on its screen do. The one limit is rule 13: capitals can take more bytes, and a screen that they push past a datagram is refused whole.
 17. Asking for capitals never changes the language that a message comes in.
+18. A parent's number marks never beat those filed under a nearer tag.
 
 ## Other rules
 - There are no credentials. Any caller that the server answers may ask for any brand.

@@ -50,7 +50,8 @@ pub fn Catalog.add_brand(edit self, name: Str, take brand: Brand) {
   @brands[name] = brand
 }
 
-pub data Source { section: read Section, language: Tag, is_shared: Bool }
+// `distance` is 0 for a stop's own tag, 1 for its parent, and so on.
+pub data Source { section: read Section, language: Tag, distance: Size, is_shared: Bool }
 
 // The sections that can serve one of a brand's languages, best first. The brand's own come first,
 // so its wording for en is preferred to the shared wording for en-GB.
@@ -69,6 +70,14 @@ pub fn Brand.sources(self, common: Book, offered: Tag) -> List<Source> {
     source.is_shared == (index >= covered(@book, offered.lineage()).size)
   }
 
+  // Each has its tag's distance from the language, and none at any distance is left out.
+  claim every source in result { offered.lineage().get(source.distance) == source.language }
+  claim every distance, language in offered.lineage() {
+    is_own = any source in result { source.distance == distance and not source.is_shared }
+    is_shared = any source in result { source.distance == distance and source.is_shared }
+    is_own == @book.has(language) and is_shared == common.has(language)
+  }
+
   sources_in(@book, offered, is_shared: false) + sources_in(common, offered, is_shared: true)
 }
 
@@ -80,27 +89,43 @@ fn sources_in(book: Book, offered: Tag, is_shared: Bool) -> List<Source> {
   from book
 
   claim result.map(source => source.language) == covered(book, offered.lineage())
+  claim every distance, language in offered.lineage() {
+    if book.has(language) {
+      any source in result { source.distance == distance }
+    }
+  }
 
   var found = List<Source>()
-  for language in offered.lineage() {
-    if book.get(language) is some(section) { found.push(Source { section, language, is_shared }) }
+  for distance, language in offered.lineage() {
+    if book.get(language) is some(section) {
+      found.push(Source { section, language, distance, is_shared })
+    }
   }
 
   found
 }
 
+// Unlike wording and terms, marks go by the tag before the owner, since a parent's decimal mark may
+// be a region's mark for thousands.
 pub fn number_style(sources: [Source]) -> read NumberStyle? {
-  // The marks are those of the first source that has any.
-  claim match sources.find_where(source => source.section.numbers is not none) {
-    some(first) => result == sources[first].section.numbers
-    none => result is none
+  // The marks are those of the nearest source that has any, and of the first on a tie.
+  claim (result is none) == every source in sources { source.section.numbers is none }
+  claim if result is not none {
+    any best, chosen in sources {
+      result == chosen.section.numbers and every at, other in sources {
+        if other.section.numbers is not none {
+          if at < best {
+            chosen.distance < other.distance
+          } else {
+            chosen.distance <= other.distance
+          }
+        }
+      }
+    }
   }
 
-  for source in sources {
-    if source.section.numbers is some(style) { return style }
-  }
-
-  none
+  nearest = try sources.min_by(source => (source.section.numbers is none, source.distance))
+  nearest.section.numbers
 }
 
 // A stop's marks are those of the nearest tag that has any, and at that tag the brand's come first.

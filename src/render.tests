@@ -5,7 +5,7 @@ import ./template as templates
 fn fill(text: Str, given: [(Text, Text)] = [], language: Str = "en") -> Text {
   numbers = NumberStyle { decimal: ",", group: " " }
   section = Section { numbers, terms: Map(), messages: Map() }
-  sources = [Source { section, language: tag(language), is_shared: false }]
+  sources = [Source { section, language: tag(language), distance: 0, is_shared: false }]
   values = Map.of_pairs(copy given)
   render(templates.parse(text, tag(language)), Context {
     language: tag(language),
