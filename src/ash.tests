@@ -80,3 +80,8 @@ test "group_from comes from the same place as the marks, even if it's left out t
   expect ask(`"es"`, "weight", Files { ash }).starts_with("1234,567 kg |")
   expect ask(`"es-MX"`, "weight", Files { ash }).starts_with("1,234.567 kg |")
 }
+
+test "an empty group mark loads" {
+  ash = ash_file.replace(`"group": " "`, `"group": ""`)
+  expect ask(`"es"`, "weight", Files { ash }) == "1234,567 kg | es | shared_wording"
+}

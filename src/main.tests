@@ -143,16 +143,30 @@ test "a broken catalog stops the server from starting" {
   })
 }
 
-test "a check names the file and the place of wording under both zh and zh-Hans" {
+fn expect_check_reports(common_file: Str, brand_file: Str, mistake: Str) {
   files: List<(Str, [u8])> = [
-    ("words/shared.json", shared_file.replace(`"en":`, `"zh": {}, "zh-Hans": {}, "en":`)),
-    ("words/brands/birch.json", birch_file),
+    ("words/shared.json", common_file),
+    ("words/brands/birch.json", brand_file),
   ]
   scenarios.run(main, autostart: false, files: files, () => {
     ended = run_command("--catalog words --check")
     expect ended.exit_code == 2
-    expect ended.stderr == `brand-words: shared.json: "wording.zh-Hans": appears twice` + "\n"
+    expect ended.stderr == "brand-words: {mistake}\n"
   })
+}
+
+test "a check names the file and the place of wording under both zh and zh-Hans" {
+  both = shared_file.replace(`"en":`, `"zh": {}, "zh-Hans": {}, "en":`)
+  expect_check_reports(both, birch_file, `shared.json: "wording.zh-Hans": appears twice`)
+}
+
+test "a check names the file and the place of a decimal mark that's also the group's" {
+  spanish = `"es": {"numbers": {"decimal": ",", "group": ","}}`
+  mistake = `"wording.es.numbers": can't have the same mark for decimal and group`
+  in_shared = shared_file.replace(`"en":`, spanish + `, "en":`)
+  expect_check_reports(in_shared, birch_file, "shared.json: {mistake}")
+  in_brand = `{"languages": ["es"], "wording": {` + spanish + `}}`
+  expect_check_reports(shared_file, in_brand, "brands/birch.json: {mistake}")
 }
 
 test "a check lists the terms that brands lack, but not for wording that they've replaced" {
