@@ -118,6 +118,18 @@ test "a form of a term can't be blank" {
     == `"wording.en.terms.trash.genitive": can't be blank`
 }
 
+test "marks load just if a reader can tell a fraction from thousands" (drawn: Text) {
+  marks: List<Text> = [",", ".", " ", "\u{a0}", "٫", ", ", "<{drawn}>"]
+  for decimal in marks {
+    for group in marks + [""] {
+      numbers = json.object().text("decimal", decimal).text("group", group).finish()
+      is_clear = "1{decimal}234" != "1{group}234"
+      expect (numbers, section_problem(`"numbers": ` + numbers) == "accepted")
+        == (numbers, is_clear)
+    }
+  }
+}
+
 test "a misspelled member is a mistake, wherever it is" {
   expect brand_problem(`{"languages": ["en"], "wordings": {}}`).contains("wordings")
   expect section_problem(`"mesages": {}`).contains("mesages")
