@@ -41,6 +41,8 @@ type Mark = Text where not it.is_empty(), "can't be empty"
 // How a language writes numbers. Thousands are separated in a number that has at least `group_from`
 // digits before its point, which is 5 in Polish.
 pub data NumberStyle { decimal: Mark, group: Text, group_from: Size = 4 }
+  where decimal != group, "can't have the same mark for decimal and group"
+
 pub NumberStyle is Json
 
 pub fn NumberStyle.format(self, number: Number) -> Text {
