@@ -33,6 +33,10 @@ fn with_member(file: Str, name: Str, member: Str) -> Text {
   file.replace(opening, "{opening}{member}, ")
 }
 
+fn with_fallbacks(fallbacks: Str) -> Text {
+  ash_file.replace(`"wording"`, `"fallbacks": ` + fallbacks + `, "wording"`)
+}
+
 // `language` is written as JSON.
 fn request(language: Str) -> json.Writer {
   json.object().put("id", 1).text("brand", "Ash").raw("language", language)
@@ -84,4 +88,46 @@ test "group_from comes from the same place as the marks, even if it's left out t
 test "an empty group mark loads" {
   ash = ash_file.replace(`"group": " "`, `"group": ""`)
   expect ask(`"es"`, "weight", Files { ash }) == "1234,567 kg | es | shared_wording"
+}
+
+const help_in_english = "Help | en | other_language shared_wording"
+
+test "a bare zh after Traditional Chinese doesn't ask for Simplified" {
+  expect ask(each(`"zh-TW"`, `["zh-TW", "zh", "en"]`, `["zh-Hant", "fr", "ZH"]`), "help")
+    == help_in_english
+}
+
+test "any other way of listing Simplified Chinese still asks for it" {
+  expect ask(each(`["zh-TW", "zh-CN"]`, `["zh-TW", "zh", "zh-Hans"]`), "help")
+    == "帮助 | zh-Hans | other_language shared_wording"
+  expect ask(each(`["zh", "zh-TW"]`, `["zh", "zh-TW", "zh"]`), "help")
+    == "帮助 | zh-Hans | shared_wording"
+}
+
+test "a bare zh counts after a tag that only looks Traditional" {
+  expect ask(each(`["zh-yue-Hant", "zh"]`, `["ja-Hant", "zh"]`, `["fr-TW", "zh"]`), "help")
+    == "帮助 | zh-Hans | other_language shared_wording"
+}
+
+test "an ignored zh brings no fallbacks" {
+  ash = with_fallbacks(`{"zh": ["zh-yue"]}`)
+  expect ask(`["zh-HK", "zh"]`, "help", Files { ash }) == help_in_english
+}
+
+test "an ignored zh counts toward the limit of 20" {
+  expect ask(`["zh-TW"` + `, "zh"`.repeat(19) + "]", "help") == help_in_english
+  sent = request(`["zh-TW"` + `, "zh"`.repeat(20) + "]").text("key", "help").put("max_length", 40)
+  expect send(sent).at("reason").text() == "bad_request"
+}
+
+test "a bare zh doesn't turn a Traditional reader's screen Simplified" {
+  slots = `[{"key": "open", "max_length": 40}, {"key": "help", "max_length": 40}]`
+  screen = request(`["zh-TW", "zh", "en"]`).raw("messages", slots)
+  expect send(screen).at("messages").list(entry => summary(entry))
+    == ["開啟 | zh-Hant | related_language shared_wording", help_in_english]
+
+  in_one = send(screen.put("one_language", true))
+  expect in_one.at("language").text() == "en-US"
+  expect in_one.at("messages").list(entry => summary(entry))
+    == ["Open | en | other_language shared_wording screen_language", help_in_english]
 }
