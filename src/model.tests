@@ -33,7 +33,7 @@ table Language | tag: Str         | family: Str | forms: Str           | chosen:
 // The ways that a file or a request may write a tag.
 fn Language.spellings(self) -> List<Text> {
   match self {
-    :zh_hans => [@tag, "zh"]
+    :zh_hans => [@tag, "zh", "ZH"]
     :zh_cn => [@tag, "zh-CN"]
     :zh_tw => [@tag, "zh-TW", "ZH_tw"]
     else => [@tag]
@@ -229,8 +229,22 @@ data Item { key: Text, values: Map<Text, Text>, max_length: Int, capitals: Bool?
 
 type Asked = single(Item) | screen(values: Map<Text, Text>, items: List<Item>, one_language: Bool?)
 
-// `id` is written as JSON, and `reader` has the reader's languages, best first.
-data Question { id: Text?, reader: List<Language>, asked: Asked }
+data Listed { language: Language, spelling: Text }
+
+// `id` is written as JSON, and `listed` has the reader's languages, best first.
+data Question { id: Text?, listed: List<Listed>, asked: Asked }
+
+// The listed languages that aren't ignored.
+fn Question.reader(self) -> List<Language> {
+  var heeded = List<Language>()
+  for at, each in @listed {
+    follows_traditional = @listed[..at].any(earlier => earlier.language.family == "zh-Hant")
+    if each.spelling.lower_ascii() == "zh" and follows_traditional { continue }
+    heeded.push(each.language)
+  }
+
+  heeded
+}
 
 // `sections` are those of one stop on the route, the brand's first, and `language` is the
 // wording's.
@@ -472,9 +486,9 @@ fn model_reply(common: [Section], brand: Brand, question: Question) -> Text {
   }
 
   members = match question.asked {
-    :single(item) => outcome(common, brand, question.reader, none, item)
+    :single(item) => outcome(common, brand, question.reader(), none, item)
     :screen(values, items, one_language) =>
-      screen(common, brand, question.reader, values, items, one_language == true)
+      screen(common, brand, question.reader(), values, items, one_language == true)
   }
 
   braced(`"id":` + id + "," + members)
@@ -523,7 +537,8 @@ fn draw_question(edit rng: Rng, first: Language, is_screen: Bool) -> Question {
     else => json.quote("#".repeat(rng.below(4)))
   }
 
-  Question { id, reader, asked: draw_asked(edit rng, is_screen) }
+  listed = reader.map(language => Listed { language, spelling: draw_tag(edit rng, language) })
+  Question { id, listed, asked: draw_asked(edit rng, is_screen) }
 }
 
 fn with_item(take start: json.Writer, item: Item) -> json.Writer {
@@ -534,7 +549,7 @@ fn with_item(take start: json.Writer, item: Item) -> json.Writer {
 
 fn request_json(edit rng: Rng, brand: Str, question: Question) -> Text {
   var start = if question.id is some(id) { json.object().raw("id", id) } else { json.object() }
-  start = start.text("brand", brand).raw("language", language_json(edit rng, question.reader))
+  start = start.text("brand", brand).raw("language", language_json(edit rng, question.listed))
   match question.asked {
     :single(item) => with_item(start, item).finish()
     :screen(values, items, one_language) => {
@@ -545,8 +560,8 @@ fn request_json(edit rng: Rng, brand: Str, question: Question) -> Text {
   }
 }
 
-fn language_json(edit rng: Rng, reader: [Language]) -> Text {
-  tags = draw_tags(edit rng, reader)
+fn language_json(edit rng: Rng, listed: [Listed]) -> Text {
+  tags = listed.map(each => each.spelling)
   if tags.size == 1 and rng.below(4) > 0 { json.quote(tags[0]) } else { json.encode(tags) }
 }
 

@@ -163,28 +163,42 @@ test "scripts are never mixed, and a reader only gets the other if the brand cho
   }
 }
 
-test "a screen in one language has one script, whatever the reader lists" (seed: u64) {
-  var rng = random.new(seed), offered = copy Chinese.all[..], listed = copy Chinese.all[..]
-  rng.shuffle(edit offered)
-  offered.truncate(1 + rng.below(6))
-  rng.shuffle(edit listed)
-  listed.truncate(1 + rng.below(4))
+fn draw_some(edit rng: Rng, most: Int) -> List<Chinese> {
+  var languages = copy Chinese.all[..]
+  rng.shuffle(edit languages)
+  languages.truncate(1 + rng.below(most))
+  languages
+}
+
+fn draw_catalog(edit rng: Rng) -> Catalog {
+  offered = draw_some(edit rng, 6)
   common = json.object().object("wording", draw_wording(edit rng, Chinese.all))
   brand = json.object()
     .texts("languages", offered.map(language => language.tag))
     .object("wording", draw_wording(edit rng, offered))
+  catalog_with(brand.finish(), common.finish())
+}
+
+// Asks for every key that's drawn.
+fn ask_for_screen(catalog: Catalog, tags: [Text], is_one_language: Bool) -> Text {
   slots = ["open", "save", "quit"].map(
     key => json.object().text("key", key).put("max_length", 40).finish()
   )
   datagram = json.object()
     .put("id", 1)
     .text("brand", "brand")
-    .texts("language", listed.map(language => language.tag))
-    .put("one_language", true)
+    .texts("language", tags)
+    .put("one_language", is_one_language)
     .raw_list("messages", slots)
     .finish()
+  protocol.answer(catalog, datagram) else panic("no reply")
+}
 
-  reply = json.parse(try protocol.answer(catalog_with(brand.finish(), common.finish()), datagram))
+test "a screen in one language has one script, whatever the reader lists" (seed: u64) {
+  var rng = random.new(seed)
+  listed = draw_some(edit rng, 4)
+  tags: List<Text> = listed.map(language => language.tag)
+  reply = json.parse(ask_for_screen(draw_catalog(edit rng), tags, is_one_language: true))
   is_traditional = reply.at("language").text().starts_with("zh-Hant")
   script = if is_traditional { "Traditional" } else { "Simplified" }
   for entry in reply.at("messages").items() {
@@ -192,5 +206,21 @@ test "a screen in one language has one script, whatever the reader lists" (seed:
     expect text == "{script} {script}"
     is_reported = entry.at("fallbacks").list(item => item.text()).has("other_language")
     expect is_reported == (script != listed[0].script)
+  }
+}
+
+test "a bare zh anywhere after Traditional Chinese changes no byte of a reply" (seed: u64) {
+  var rng = random.new(seed)
+  catalog = draw_catalog(edit rng)
+  listed = draw_some(edit rng, 4)
+  traditional = listed.find_where(language => language.script == "Traditional") else return
+  tags: List<Text> = listed.map(language => language.tag)
+  for at in traditional + 1..=tags.size {
+    var longer = copy tags
+    longer.insert(at, try rng.choice(["zh", "ZH", "Zh", "zH"]))
+    for is_one_language in [false, true] {
+      expect (longer, ask_for_screen(catalog, longer, is_one_language))
+        == (longer, ask_for_screen(catalog, tags, is_one_language))
+    }
   }
 }
