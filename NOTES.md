@@ -22,6 +22,7 @@ None.
 16. A message that doesn't ask for capitals gets the same answer whether or not others on its screen do. The one limit is rule 13: capitals can take more bytes, and a screen that they push past a datagram is refused whole.
 17. Asking for capitals never changes the language that a message comes in.
 18. A parent's number marks never beat those filed under a nearer tag.
+19. A bare `zh` after `zh-Hant`, or a variety of it, never changes a reader's wording. It doesn't count as listing Simplified.
 
 ## Other rules
 - There are no credentials. Any caller that the server answers may ask for any brand.

@@ -109,6 +109,12 @@ pub fn Tag.capitals(self, text: Str) -> Text {
 // The languages that a reader reads, best first.
 pub type Preferences = List<Tag> where it.size > 0
 
+// Whether a tag in a reader's list says nothing of what they read. Browsers add the bare language,
+// as in zh-TW, zh, en, and a reader of Traditional Chinese hasn't asked for Simplified by that.
+pub fn is_ignored(written: Str, earlier: [Tag]) -> Bool {
+  written.equals_no_case_ascii("zh") and earlier.any(tag => tag.root() == "zh-Hant")
+}
+
 // The languages that a brand offers. The first is its default. `fallbacks` says what to try for a
 // reader's language, which needn't be one of those.
 pub data Offer { languages: List<Tag>, fallbacks: Map<Tag, List<Tag>> }

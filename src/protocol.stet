@@ -2,7 +2,7 @@
 import json
 import ./catalog { Catalog }
 import ./compose { Message, Reader, Refusal, Slot }
-import ./language { Preferences, Tag }
+import ./language { Preferences, Tag, is_ignored }
 import ./render { Values }
 import ./screen { Entries, Entry, Screen, compose_screen, entry_for }
 
@@ -148,7 +148,14 @@ fn read_slot(node: json.Node) -> Slot {
 
 fn read_languages(node: json.Node) -> Preferences {
   if node.as_list() is none { return [Tag.from_json(node)] }
-  node.list(min_items: 1, max_items: max_languages, item => Tag.from_json(item))
+  listed =
+    node.list(min_items: 1, max_items: max_languages, item => (item.text(), Tag.from_json(item)))
+  var wanted = List<Tag>()
+  for (written, tag) in take listed {
+    if not is_ignored(written, wanted) { wanted.push(tag) }
+  }
+
+  wanted
 }
 
 // A number is kept as it was written, so that it's never rounded.
