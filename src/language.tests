@@ -1,3 +1,4 @@
+import random { Rng }
 import ./helpers { tag }
 
 fn texts(tags: [Tag]) -> Text { tags.map(each => each.text).join(" ") }
@@ -135,6 +136,31 @@ test "a parent that's already a stop stays before a later tag's fallbacks" {
 
   expect texts(offer.route([tag("es-UY")])) == "pt es en"
   expect texts(offer.route([tag("es-ES"), tag("es-UY")])) == "es pt en"
+}
+
+fn draw_tags(edit rng: Rng, most: Int) -> List<Tag> {
+  var tags =
+    "en en-AU en-GB en-GB-scotland en-NZ en-US pt pt-BR pt-PT".words().map(text => tag(text))
+  rng.shuffle(edit tags)
+  tags.truncate(1 + rng.below(most))
+  tags
+}
+
+test "a listed variety only gives way to one that an earlier tag names" (seed: u64) {
+  var rng = random.new(seed)
+  languages = draw_tags(edit rng, 9)
+  source = draw_tags(edit rng, 1)[0]
+  target = try rng.choice(languages)
+  offer = Offer { languages, fallbacks: Map.of_pairs([(source, [target])]) }
+  wanted = draw_tags(edit rng, 4)
+  stops = offer.route(wanted)
+  for index, listed in wanted {
+    if not languages.has(listed) { continue }
+    var named = wanted[..index].flat_map(earlier => earlier.lineage())
+    if named.has(source) { named.push(target) }
+    ahead = stops[..try stops.find(listed)].filter(stop => stop.is_related(listed))
+    expect (texts(wanted), texts(ahead.filter(stop => not named.has(stop)))) == (texts(wanted), "")
+  }
 }
 
 test "capitals follow Unicode's full mapping, and leave what has none" {

@@ -262,7 +262,8 @@ fn route(brand: Brand, reader: [Language]) -> List<Language> {
       if brand.fallbacks.get(language) is some(listed) { stops += listed }
     }
 
-    stops += brand.languages.filter(other => other.family == wanted.family)
+    varieties = brand.languages.filter(other => other.family == wanted.family)
+    stops += reader.filter(listed => varieties.has(listed)) + varieties
   }
 
   Set.of(stops + [brand.languages[0]]).keys()
