@@ -128,7 +128,7 @@ pub fn Offer.route(self, wanted: Preferences) -> List<Tag> {
   claim result.has(@languages[0])
 
   // It's each tag's stops in turn and then the default, with each kept in its first place.
-  claim result == with_stops([], wanted.flat_map(tag => @stops_for(tag)) + [@languages[0]])
+  claim result == with_stops([], wanted.flat_map(tag => @stops_for(tag, wanted)) + [@languages[0]])
 
   // The reader is only sent to a language unrelated to all of theirs by a fallback or the default.
   claim every stop in result {
@@ -136,26 +136,36 @@ pub fn Offer.route(self, wanted: Preferences) -> List<Tag> {
       or any tag in wanted { @is_named(stop, tag.lineage()) or stop.is_related(tag) }
   }
 
-  prove wanted.flat_map(tag => @stops_for(tag))
-    == @stops_for(wanted[0]) + wanted[1..].flat_map(tag => @stops_for(tag))
+  prove wanted.flat_map(tag => @stops_for(tag, wanted))
+    == @stops_for(wanted[0], wanted) + wanted[1..].flat_map(tag => @stops_for(tag, wanted))
   var route = List<Tag>()
-  add_stops(edit route, wanted.flat_map(tag => @stops_for(tag)) + [@languages[0]])
+  add_stops(edit route, wanted.flat_map(tag => @stops_for(tag, wanted)) + [@languages[0]])
   route
 }
 
-// The stops that one of the reader's tags leads to, best first.
-fn Offer.stops_for(self, wanted: Tag) -> List<Tag> {
+// The stops that one of the reader's tags leads to, best first. `listed` is all of their tags.
+fn Offer.stops_for(self, wanted: Tag, listed: [Tag]) -> List<Tag> {
   claim every stop in result { @languages.has(stop) }
   claim if @languages.has(wanted) { result.first() == wanted }
 
   // The fallbacks of the tag and of each parent are all there. Nothing comes before them but that
   // tag, a nearer one, or the fallbacks of those. So a tag's fallbacks come before its parents.
   claim every index, tag in wanted.lineage() {
-    every target in @fallbacks_for(tag) { @comes_early(target, result, wanted.lineage()[..=index]) }
+    every target in @fallbacks_for(tag) {
+      @comes_early(target, result, wanted.lineage()[..=index], [])
+    }
   }
 
   // Only a fallback leads to an unrelated language.
   claim every stop in result { @is_named(stop, wanted.lineage()) or stop.is_related(wanted) }
+
+  // Each variety that the reader lists is there. Nothing comes before it but the tag, its parents,
+  // their fallbacks, and varieties that are listed earlier.
+  claim every index, tag in listed {
+    if @languages.has(tag) and tag.is_related(wanted) {
+      @comes_early(tag, result, wanted.lineage(), listed[..index])
+    }
+  }
 
   lineage = wanted.lineage()
   var route = List<Tag>()
@@ -164,7 +174,7 @@ fn Offer.stops_for(self, wanted: Tag) -> List<Tag> {
     invariant if index > 0 and @languages.has(wanted) { route.first() == wanted }
     invariant every done in 0..index {
       every target in @fallbacks_for(lineage[done]) {
-        @comes_early(target, route, lineage[..=done])
+        @comes_early(target, route, lineage[..=done], [])
       }
     }
 
@@ -172,7 +182,22 @@ fn Offer.stops_for(self, wanted: Tag) -> List<Tag> {
     if @fallbacks.get(tag) is some(targets) { add_stops(edit route, targets) }
   }
 
-  add_stops(edit route, @languages.filter(tag => tag.is_related(wanted)))
+  varieties = @languages.filter(tag => tag.is_related(wanted))
+  spec named = route
+  for index, tag in listed {
+    invariant route.size >= named.size and route[..named.size] == named
+    invariant every stop in route {
+      named.has(stop) or (varieties.has(stop) and listed[..index].has(stop))
+    }
+
+    invariant every done in 0..index {
+      if varieties.has(listed[done]) { @comes_early(listed[done], route, lineage, listed[..done]) }
+    }
+
+    if varieties.has(tag) { route.push_unique(tag) }
+  }
+
+  add_stops(edit route, varieties)
   route
 }
 
@@ -193,10 +218,12 @@ spec fn with_stops(route: [Tag], tags: [Tag]) -> [Tag] {
   if before.has(last) { before } else { before + [last] }
 }
 
-// Whether `target` is on the route, with nothing before it but `tags` and their fallbacks.
-spec fn Offer.comes_early(self, target: Tag, route: [Tag], tags: [Tag]) -> Bool {
+// Whether `target` is on the route, with nothing before it but `tags`, their fallbacks and
+// `others`.
+spec fn Offer.comes_early(self, target: Tag, route: [Tag], tags: [Tag], others: [Tag]) -> Bool {
   any at, stop in route {
-    stop == target and every earlier in route[..at] { @is_named(earlier, tags) }
+    stop == target
+      and every earlier in route[..at] { @is_named(earlier, tags) or others.has(earlier) }
   }
 }
 
