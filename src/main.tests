@@ -1,4 +1,5 @@
 // These tests run the real main on a simulated network and clock.
+import json
 import tasks
 import server/scenarios {
   TestHost, checkpoint, host, run_command, send_sigterm, udp_connect_to, write_bytes,
@@ -167,6 +168,31 @@ test "a check names the file and the place of a decimal mark that's also the gro
   expect_check_reports(in_shared, birch_file, "shared.json: {mistake}")
   in_brand = `{"languages": ["es"], "wording": {` + spanish + `}}`
   expect_check_reports(shared_file, in_brand, "brands/birch.json: {mistake}")
+}
+
+test "a check names the file and the place of a version that a reader couldn't see" {
+  version = each(
+    "\u{200f}",
+    "\u{2066} \u{2069}",
+    "\u{7}",
+    "\u{200f}" + `{n, plural, one {} other {# files}}`,
+  )
+  (wording, place) =
+    each((json.quote(version), "hello"), (`["Hello", ` + json.quote(version) + "]", "hello[1]"))
+  expect_check_reports(
+    shared_file.replace(`"Hello"`, wording),
+    birch_file,
+    `shared.json: "wording.en.messages.` + place + `": can't be blank, whichever arms are taken`,
+  )
+}
+
+test "a check names the file and the place of a form that a reader couldn't see" {
+  terms = `"terms": {"product": {"plain": ` + json.quote(each("\u{200e}", "\u{ad}")) + `}}`
+  expect_check_reports(
+    shared_file.replace(`"messages"`, terms + `, "messages"`),
+    birch_file,
+    `shared.json: "wording.en.terms.product.plain": can't be blank`,
+  )
 }
 
 test "a check lists the terms that brands lack, but not for wording that they've replaced" {
