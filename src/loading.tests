@@ -63,6 +63,63 @@ test "a message can't be blank, even for just some counts" {
   expect message_problem(`file{n, plural, one {} other {s}}`) == "accepted"
 }
 
+// The first and last of each run of code points that show nothing, copied from Unicode's lists.
+const unseen: List<(u32, u32)> = [
+  // White_Space
+  (0x9, 0xd),
+  (0x20, 0x20),
+  (0x85, 0x85),
+  (0xa0, 0xa0),
+  (0x1680, 0x1680),
+  (0x2000, 0x200a),
+  (0x2028, 0x2029),
+  (0x202f, 0x202f),
+  (0x205f, 0x205f),
+  (0x3000, 0x3000),
+  // Cc
+  (0x0, 0x1f),
+  (0x7f, 0x9f),
+  // Default_Ignorable_Code_Point
+  (0xad, 0xad),
+  (0x34f, 0x34f),
+  (0x61c, 0x61c),
+  (0x115f, 0x1160),
+  (0x17b4, 0x17b5),
+  (0x180b, 0x180f),
+  (0x200b, 0x200f),
+  (0x202a, 0x202e),
+  (0x2060, 0x206f),
+  (0x3164, 0x3164),
+  (0xfe00, 0xfe0f),
+  (0xfeff, 0xfeff),
+  (0xffa0, 0xffa0),
+  (0xfff0, 0xfff8),
+  (0x1bca0, 0x1bca3),
+  (0x1d173, 0x1d17a),
+  (0xe0000, 0xe0fff),
+]
+
+fn draw_unseen(edit rng: Rng) -> Text {
+  var text = ""
+  for _ in 0..=rng.below(3) {
+    (first, last) = unseen[rng.below(unseen.size)]
+    code = first + u32(rng.below(Int(last - first) + 1))
+    text.push_char(Char.of(code) else panic("none is a surrogate"))
+  }
+
+  text
+}
+
+test "a lone character is blank just if it shows nothing, as a form or as a version" {
+  for code in 0..=0x10ffff {
+    character = Char.of(u32(code)) else continue
+    is_unseen = unseen.any(((first, last)) => first <= code <= last)
+    text = "{character}"
+    expect (code, FormText.of(text) is none, template.can_be_blank([:words(text)]))
+      == (code, is_unseen, is_unseen)
+  }
+}
+
 // A version's text, and everything that a reader could see of it.
 data Drawn { text: Text, readings: List<Text> }
 
@@ -79,7 +136,7 @@ fn draw_version(edit rng: Rng, depth: Int) -> Drawn {
 
 fn draw_part(edit rng: Rng, depth: Int) -> Drawn {
   match rng.below(if depth == 0 { 5 } else { 9 }) {
-    0 => Drawn { text: " ", readings: [" "] }
+    0 => Drawn { text: draw_unseen(edit rng), readings: [""] }
     1 => Drawn { text: "Hi", readings: ["Hi"] }
     2 => Drawn { text: `{name}`, readings: ["Ola"] }
     3 => Drawn { text: `{n, number}`, readings: ["5"] }
@@ -107,7 +164,7 @@ test "a version loads just if every reader would see something" (seed: u64) {
   for _ in 0..20 {
     Drawn { text, readings } = draw_version(edit rng, 2)
     expect (text, message_problem(text) == "accepted")
-      == (text, readings.all(reading => not reading.is_blank()))
+      == (text, readings.all(reading => not reading.is_empty()))
   }
 }
 
@@ -116,6 +173,17 @@ test "a form of a term can't be blank" {
   expect section_problem(terms.replace("FORM", "Niszczarki")) == "accepted"
   expect section_problem(terms.replace("FORM", each("", " ", `\u00a0`)))
     == `"wording.en.terms.trash.genitive": can't be blank`
+}
+
+fn form_problem(form: Str) -> Text {
+  section_problem(`"terms": {"product": {"plain": ` + json.quote(form) + `}}`)
+}
+
+test "a form loads just if a reader would see something" (seed: u64) {
+  var rng = random.new(seed)
+  (before, after) = (draw_unseen(edit rng), draw_unseen(edit rng))
+  expect form_problem(before + after) == `"wording.en.terms.product.plain": can't be blank`
+  expect form_problem("{before}.{after}") == "accepted"
 }
 
 test "marks load just if a reader can tell a fraction from thousands" (drawn: Text) {
