@@ -23,6 +23,7 @@ None.
 17. Asking for capitals never changes the language that a message comes in.
 18. A parent's number marks never beat those filed under a nearer tag.
 19. A bare `zh` after `zh-Hant`, or a variety of it, never changes a reader's wording. It doesn't count as listing Simplified.
+20. No version or term's form that loads is invisible, which is to have nothing but white space, control characters and Unicode's default ignorable code points. A placeholder counts as visible, though its value may not be.
 
 ## Other rules
 - There are no credentials. Any caller that the server answers may ask for any brand.

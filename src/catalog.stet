@@ -1,13 +1,13 @@
 // All the wording that the server knows. It never changes once it's loaded.
 import ./language { Offer, Tag }
 import ./numbers { NumberStyle }
-import ./template { Template, TermForm }
+import ./template { Template, TermForm, is_invisible }
 
 // A brand's word for something, in each of its grammatical forms. The catalog names those freely.
 pub type Term = Map<Text, FormText>
 
 // A blank form would leave a hole in a sentence, or make it agree with the wrong gender.
-pub type FormText = Text where not it.is_blank()
+pub type FormText = Text where not is_invisible(it)
 
 // A message's text, and the forms of terms that it can't be used without.
 pub data Version { template: Template, needs: List<TermForm> }

@@ -1,4 +1,5 @@
 import ./loading
+import ./template { is_invisible }
 
 const shared_file = `
   {"wording": {"en": {
@@ -60,7 +61,7 @@ fn ask_own(
 
 fn expect_arrives_whole(text: Str) {
   words = text.replace(`\`, `\\`).replace(`{`, `\{`).replace(`}`, `\}`)
-  form = if text.is_blank() { "{text}x{text}" } else { "{text}" }  // A blank one wouldn't load.
+  form = if is_invisible(text) { "{text}x{text}" } else { "{text}" }  // A blank one wouldn't load.
   section = json
     .object()
     .object("terms", json.object().object("term", json.object().text("form", form)))
@@ -81,7 +82,9 @@ test "wording, terms and values reach the reply unchanged" (text: Text) {
 }
 
 test "nothing is cut off or trimmed between the file and the reply" {
-  expect_arrives_whole(each("", " \t a\n\n", "z\u{307}\u{0}\u{a0}", " żółw ".repeat(1_700)))
+  expect_arrives_whole(
+    each("", " \t a\n\n", "z\u{307}\u{0}\u{a0}", "\u{200f}a\u{ad}b\u{2069}", " żółw ".repeat(1_700))
+  )
 }
 
 test "text that only outgrows a datagram once it's escaped is refused whole" {
