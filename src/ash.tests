@@ -161,3 +161,18 @@ test "a direction mark beside a value is kept, and the value isn't screened" {
   expect ask(`"en"`, "open", Files { common }, json.object().text("name", name).finish())
     == "\u{200f}{name} | en | shared_wording"
 }
+
+test "a Mandarin or a Min Nan reader doesn't get Cantonese" {
+  expect ask(each(`"zh-cmn"`, `"zh-nan-TW"`), "help") == help_in_english
+}
+
+test "Cantonese goes to its own varieties, and to a reader who lists it" {
+  expect ask(`"zh-yue-HK"`, "help") == "幫手 | zh-yue | related_language shared_wording"
+  expect ask(`["zh-cmn", "zh-yue"]`, "help") == "幫手 | zh-yue | other_language shared_wording"
+}
+
+test "a brand's fallback can give Mandarin a script" {
+  ash = with_fallbacks(`{"zh-cmn": ["zh-Hans"]}`)
+  expect ask(`"zh-cmn-CN"`, "help", Files { ash })
+    == "帮助 | zh-Hans | other_language shared_wording"
+}
