@@ -57,7 +57,7 @@ expect texts(tag("zh-Hant-TW").lineage()) == "zh-Hant-TW zh-Hant"
 // Returns tags of every shape, each with its language and its script.
 fn sample_tags() -> List<(Tag, Text, Text)> {
   var samples = List<(Tag, Text, Text)>()
-  for language in ["sr", "srn", "zh"] {
+  for language in ["sr", "srn", "zh", "zh-cmn", "zh-nan", "zh-yue"] {
     for script in ["", "-Latn", "-Hant", "-yue-Hant"] {
       for rest in ["", "-RS", "-419", "-1996", "-RS-1996", "-RS-x-Latn"] {
         meant = if language == "zh" and script == "" { "-Hans" } else { script }
@@ -72,7 +72,7 @@ fn sample_tags() -> List<(Tag, Text, Text)> {
 test "tags are related just if they have the same language and the same script" {
   for (a, a_language, a_script) in sample_tags() {
     for (b, b_language, b_script) in sample_tags() {
-      is_same = a_language == b_language and a_script == b_script
+      is_same = a_language + a_script == b_language + b_script
       expect (a.text, b.text, a.is_related(b)) == (a.text, b.text, is_same)
     }
   }
@@ -85,6 +85,22 @@ test "a tag's parents lose a subtag at a time, down to its language and its scri
     for index in 1..lineage.size {
       expect lineage[index].text == lineage[index - 1].text.cut_last('-').0
     }
+  }
+}
+
+test "any three letters after zh name a language, and after another tag only a variety" (
+  seed: u64,
+) {
+  var rng = random.new(seed), name = ""
+  for _ in 0..3 { name.push_char(try rng.choice(letters.char_list())) }
+  chinese = tag("zh-{name}")
+  expect chinese.is_related(tag("zh-yue")) == (name == "YUE")
+  for rest in ["-HK", "-nan"] {
+    expect tag("zh-{name}{rest}").lineage() == [tag("zh-{name}{rest}"), chinese]
+  }
+
+  for other in ["ar", "ms", "zho", "zh-Hant"] {
+    expect tag("{other}-{name}").lineage() == [tag("{other}-{name}"), tag(other)]
   }
 }
 

@@ -28,6 +28,8 @@ table Language | tag: Str         | family: Str | forms: Str           | chosen:
   zh_hant      | "zh-Hant"        | "zh-Hant"   | "other"              | "other other other other other other"
   zh_tw        | "zh-Hant-TW"     | "zh-Hant"   | "other"              | "other other other other other other"
   zh_yue       | "zh-yue"         | "zh-yue"    | "other"              | "other other other other other other"
+  zh_yue_hk    | "zh-yue-HK"      | "zh-yue"    | "other"              | "other other other other other other"
+  zh_cmn       | "zh-cmn"         | "zh-cmn"    | "other"              | "other other other other other other"
 }
 
 // The ways that a file or a request may write a tag.
