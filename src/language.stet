@@ -67,14 +67,16 @@ fn in_usual_case(index: Int, subtag: Str, script_at: Size?) -> Text {
   if index > 0 and subtag.size == 2 { subtag.upper_ascii() } else { subtag }
 }
 
-// The language alone, such as sr for sr-Latn-RS.
+// The first subtag, such as sr for sr-Latn-RS.
 pub fn Tag.base(self) -> Str { @text.cut('-').0 }
 
-// The language and its script, if the tag names one.
+// The language and its script, if the tag names one. Three letters after zh are part of the
+// language's name, since Cantonese, zh-yue, is no variety of Mandarin, zh-cmn.
 fn Tag.root(self) -> Str {
   subtags = @text.split('-').list()
-  script_at = find_script(subtags) else return @base()
-  @text[..subtags[..=script_at].sum(subtag => subtag.size + 1) - 1]
+  language_at = if subtags is ["zh", next, ..] and is_letters(next, 3) { 1 } else { 0 }
+  last = find_script(subtags) else language_at
+  @text[..subtags[..=last].sum(subtag => subtag.size + 1) - 1]
 }
 
 // Whether the tags are varieties of one written language, as pt, pt-BR and pt-PT are.
