@@ -1,4 +1,5 @@
 # Reviews
+The owner has settled questions 1 to 15 below. README.md and NOTES.md have the rules as they now stand.
 
 ## 2027-01-09, of 3149782
 **No bug found.** All of this was tried on the built server:
