@@ -187,6 +187,7 @@ fn Offer.stops_for(self, wanted: Tag, listed: [Tag]) -> List<Tag> {
   varieties = @languages.filter(tag => tag.is_related(wanted))
   spec named = route
   for index, tag in listed {
+    // The tag's parents and fallbacks stay in front. This also keeps the proof's search short.
     invariant route.size >= named.size and route[..named.size] == named
     invariant every stop in route {
       named.has(stop) or (varieties.has(stop) and listed[..index].has(stop))
