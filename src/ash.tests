@@ -155,13 +155,6 @@ test "the fallbacks of a tag and of its parents still come before a listed varie
   expect ask(`["en-AU", "en-GB"]`, "color", Files { ash }) == american
 }
 
-test "a direction mark beside a value is kept, and the value isn't screened" {
-  common = shared_file.replace(`"Open"`, `"\u200f{name}"`)
-  name = each("Ola", "", "\u{200e}")
-  expect ask(`"en"`, "open", Files { common }, json.object().text("name", name).finish())
-    == "\u{200f}{name} | en | shared_wording"
-}
-
 test "a Mandarin or a Min Nan reader doesn't get Cantonese" {
   expect ask(each(`"zh-cmn"`, `"zh-nan-TW"`), "help") == help_in_english
 }

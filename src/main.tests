@@ -4,6 +4,7 @@ import tasks
 import server/scenarios {
   TestHost, checkpoint, host, run_command, send_sigterm, udp_connect_to, write_bytes,
 }
+import ./helpers { sample, with_member }
 
 with scenarios
 
@@ -207,6 +208,20 @@ test "a check lists the terms that brands lack, but not for wording that they've
     expect ended.stdout == "birch en: hello needs @product.plain\n"
     expect run_command("--catalog words").exit_code == 2
     expect run_command("--catalog nowhere --check").exit_code == 2
+  })
+}
+
+test "a check lists what a term that's null hides, in each language that draws on it" {
+  brand_file = with_member(sample.brand_file, "wording", `"en": {"terms": {"trash": null}}`)
+  files: List<(Str, [u8])> = [
+    ("words/shared.json", sample.shared_file),
+    ("words/brands/yew.json", brand_file),
+  ]
+  scenarios.run(main, autostart: false, files: files, () => {
+    ended = run_command("--catalog words --check")
+    expect ended.exit_code == 0
+    expect ended.stdout
+      == "yew en-US: empty needs @trash.plain\nyew en-GB: empty needs @trash.plain\n"
   })
 }
 
