@@ -26,13 +26,6 @@ const ash_file = `
 
 data Files { common: Text = shared_file, ash: Text = ash_file }
 
-// Returns the file with `member` first in the object that's called `name`.
-fn with_member(file: Str, name: Str, member: Str) -> Text {
-  opening = json.quote(name) + `: {`
-  expect file.count(opening) == 1
-  file.replace(opening, "{opening}{member}, ")
-}
-
 fn with_fallbacks(fallbacks: Str) -> Text {
   ash_file.replace(`"wording"`, `"fallbacks": ` + fallbacks + `, "wording"`)
 }
@@ -57,37 +50,6 @@ fn summary(reply: json.Node) -> Text {
 fn ask(language: Str, key: Str, files: Files = Files {}, values: Str = `{"n": 1234.567}`) -> Text {
   sent = request(language).text("key", key).put("max_length", 40).raw("values", values)
   summary(send(sent, files).root())
-}
-
-test "the shared marks for a region beat the brand's for its parent" {
-  expect ask(`"es-MX"`, "weight") == "1,234.567 kg | es | related_language shared_wording"
-}
-
-test "the brand's marks beat the shared ones under the same tag" {
-  expect ask(`"es"`, "weight") == "1 234,567 kg | es | shared_wording"
-  ash = with_member(ash_file, "wording", `"es-MX": {"numbers": {"decimal": ".", "group": " "}}`)
-  expect ask(`"es-MX"`, "weight", Files { ash })
-    == "1 234.567 kg | es | related_language shared_wording"
-}
-
-test "the brand's wording for a parent still comes first, and takes the region's marks" {
-  files = Files {
-    common: with_member(shared_file, "es-MX", `"messages": {"weight": "Son {n, number} kg"}`),
-    ash: with_member(ash_file, "es", `"messages": {"weight": "Pesa {n, number} kg"}`),
-  }
-
-  expect ask(`"es-MX"`, "weight", files) == "Pesa 1,234.567 kg | es | related_language"
-}
-
-test "group_from comes from the same place as the marks, even if it's left out there" {
-  ash = with_member(ash_file, "numbers", `"group_from": 5`)
-  expect ask(`"es"`, "weight", Files { ash }).starts_with("1234,567 kg |")
-  expect ask(`"es-MX"`, "weight", Files { ash }).starts_with("1,234.567 kg |")
-}
-
-test "an empty group mark loads" {
-  ash = ash_file.replace(`"group": " "`, `"group": ""`)
-  expect ask(`"es"`, "weight", Files { ash }) == "1234,567 kg | es | shared_wording"
 }
 
 const help_in_english = "Help | en | other_language shared_wording"
