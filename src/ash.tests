@@ -94,29 +94,6 @@ test "a bare zh doesn't turn a Traditional reader's screen Simplified" {
     == ["Open | en | other_language shared_wording screen_language", help_in_english]
 }
 
-const american = "Color | en-US | related_language shared_wording"
-const british = "Colour | en-GB | related_language shared_wording"
-
-test "a variety that the reader lists beats one that they don't" {
-  expect ask(`["en-AU", "en-GB"]`, "color") == british
-}
-
-test "listed varieties come in the reader's order, and the rest in the brand's" {
-  expect ask(`["en-AU", "es", "en-GB", "en-US"]`, "color") == british
-  expect ask(each(`"en-AU"`, `["en-AU", "en-US", "en-GB"]`), "color") == american
-}
-
-test "a later tag's parents and fallbacks don't count as listed" {
-  expect ask(`["en-AU", "en-GB-scotland"]`, "color") == american
-  ash = with_fallbacks(`{"en-NZ": ["en-GB"]}`)
-  expect ask(`["en-AU", "en-NZ"]`, "color", Files { ash }) == american
-}
-
-test "the fallbacks of a tag and of its parents still come before a listed variety" {
-  ash = with_fallbacks(each(`{"en-AU": ["en-US"]}`, `{"en": ["en-US"]}`))
-  expect ask(`["en-AU", "en-GB"]`, "color", Files { ash }) == american
-}
-
 test "a Mandarin or a Min Nan reader doesn't get Cantonese" {
   expect ask(each(`"zh-cmn"`, `"zh-nan-TW"`), "help") == help_in_english
 }

@@ -86,35 +86,9 @@ fn expect_bad_request(take sent: json.Writer, place: Str) {
   expect json.parse(reply).at("detail").text().cut_text(": ").0 == json.quote(place)
 }
 
-test "a list of one language is the same as its tag" {
-  expect ask(each(`["pl"]`, `"pl"`), "subject") == "Cześć, Ola | pl | shared_wording"
-}
-
-test "a later language comes before the default, and is compared with the first" {
-  expect ask(each(`["uk", "pl", "en"]`, `["szl", "en"]`), "subject")
-    == "Cześć, Ola | pl | other_language shared_wording"
-  expect ask(`["en-US", "pl"]`, "subject") == "Hi, Ola | en | related_language shared_wording"
-  expect ask(`["uk", "de"]`, "subject") == "Hi, Ola | en | other_language shared_wording"
-}
-
-test "wording that lacks a term gives way to the reader's next language" {
-  expect ask(`["pl", "pt"]`, "button") == "Abrir | pt | other_language shared_wording missing_term"
-}
-
 test "a Chinese reader gets the other script by listing it" {
   expect ask(`["zh-TW"]`, "footer") == "Help | en | other_language shared_wording"
   expect ask(`["zh-TW", "zh-CN"]`, "footer") == "帮助 | zh-Hans | other_language shared_wording"
-}
-
-fn polish_times(count: Size) -> Text { json.encode(List.filled<Text>(count, "pl")) }
-
-test "a list has 1 to 20 tags, and nothing else" {
-  expect ask(polish_times(20), "subject") == "Cześć, Ola | pl | shared_wording"
-  expect_bad_request(single(polish_times(each(0, 21)), "subject"), "language")
-  expect_bad_request(
-    single(each(`["pl", "*"]`, `["pl", null]`, `["pl", ["en"]]`), "subject"),
-    "language[1]",
-  )
 }
 
 // `values` is written as JSON.

@@ -73,6 +73,13 @@ fn summary_of(entry: json.Node) -> Text {
   "{entry.at("text").text()} | {entry.at("language").text()} | {fallbacks}"
 }
 
+// `place` is where the refusal has to say that the mistake is.
+pub fn expect_bad_request(reply: Str, place: Str) {
+  expect reply.starts_with(`{"id":1,"status":"refused","reason":"bad_request","detail":`)
+  expect json.parse(reply).root().get("messages") is none
+  expect member(reply, "detail").cut_text(": ").0 == json.quote(place)
+}
+
 // A catalog for the tests that need no wording of their own.
 pub const sample = Fixture {
   shared_file: `

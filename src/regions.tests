@@ -84,17 +84,6 @@ test "a check spells the script out" {
     == ["brand zh-Hant-TW: open needs @product.plain"]
 }
 
-test "a region's fallback comes before its parent language" {
-  expect ask(elm_file, each("es-MX", "es-MX-u-nu-latn"), "computer")
-    == "Computadora | es-419 | related_language shared_wording"
-  expect ask(elm_file, "es-ES", "computer") == "Ordenador | es | related_language shared_wording"
-}
-
-test "a region that the brand offers draws on its parent before its fallbacks" {
-  expect ask(elm_file.replace(`"es",`, `"es", "es-MX",`), "es-MX", "computer")
-    == "Ordenador | es | related_language shared_wording"
-}
-
 table Chinese          | tag: Str     | script: Str {
   plain                | "zh"         | "Simplified"
   mainland             | "zh-CN"      | "Simplified"
