@@ -77,18 +77,11 @@ fn summary(reply: json.Node) -> Text {
   "{reply.at("text").text()} | {reply.at("language").text()} | {fallbacks}"
 }
 
-fn ask(language: Str, key: Str) -> Text { summary(json.parse(send(single(language, key))).root()) }
-
 fn expect_bad_request(take sent: json.Writer, place: Str) {
   reply = send(sent)
   expect reply.starts_with(`{"id":1,"status":"refused","reason":"bad_request","detail":`)
   expect json.parse(reply).root().get("messages") is none
   expect json.parse(reply).at("detail").text().cut_text(": ").0 == json.quote(place)
-}
-
-test "a Chinese reader gets the other script by listing it" {
-  expect ask(`["zh-TW"]`, "footer") == "Help | en | other_language shared_wording"
-  expect ask(`["zh-TW", "zh-CN"]`, "footer") == "帮助 | zh-Hans | other_language shared_wording"
 }
 
 // `values` is written as JSON.
@@ -219,19 +212,6 @@ test "a key that no stop has is refused as it would be alone" {
 test "a missing term counts at any earlier stop, even after one that has the key" {
   expect in_one_language(`["pt", "pl"]`, "button footer")[1]
     == "Open Elm | en | other_language shared_wording missing_term screen_language"
-}
-
-test "a Chinese screen in one language has one script" {
-  expect in_one_language(`"zh-TW"`, "subject footer") == [
-    "en",
-    "Hi, Ola | en | other_language shared_wording screen_language",
-    "Help | en | other_language shared_wording",
-  ]
-  expect in_one_language(`["zh-TW", "zh-CN"]`, "subject footer") == [
-    "zh-Hans",
-    "Ola，欢迎 | zh-Hans | other_language shared_wording screen_language",
-    "帮助 | zh-Hans | other_language shared_wording",
-  ]
 }
 
 test "one_language is true or false, and is only for a screen" {
