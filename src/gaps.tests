@@ -1,5 +1,5 @@
 import json
-import ./loading
+import ./helpers { load_catalog }
 
 const shared_file = `
   {"wording": {
@@ -19,9 +19,7 @@ const elm_file = `
   `
 
 test "gaps are found in every language and every version" {
-  var loaded = Catalog.new(loading.parse_shared(shared_file))
-  loaded.add_brand("elm", loading.parse_brand("elm", elm_file, loaded.common))
-  expect find(loaded)
+  expect find(load_catalog(shared_file, [("elm", elm_file)]))
     == ["elm en: open needs @product.short", "elm pl: open needs @product.accusative"]
 }
 
@@ -34,9 +32,7 @@ fn gaps_of(terms: Map<Text, Map<Text, Text>>, messages: Map<Text, List<Text>>) -
     .put("messages", messages)
   file =
     json.object().texts("languages", ["en"]).object("wording", json.object().object("en", section))
-  var loaded = Catalog.new(Map())
-  loaded.add_brand("elm", loading.parse_brand("elm", file.finish(), loaded.common))
-  find(loaded)
+  find(load_catalog(`{}`, [("elm", file.finish())]))
 }
 
 test "a version that lacks two forms has both listed" {

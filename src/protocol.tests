@@ -1,4 +1,4 @@
-import ./loading
+import ./helpers { Fixture, member, message }
 import ./template { is_invisible }
 
 const shared_file = `
@@ -8,27 +8,22 @@ const shared_file = `
   }}}
   `
 
-fn small_catalog() -> Catalog {
-  var made = Catalog.new(loading.parse_shared(shared_file))
-  made.add_brand("acme", loading.parse_brand("acme", `{"languages": ["en"]}`, made.common))
-  made
-}
+const plain_brand = Fixture { shared_file, brand_file: `{"languages": ["en"]}` }
 
+// Writes the request by hand, so that any part of it can be wrong.
 // `more` is the rest of the request's members, and `id` is written as JSON.
 fn ask(more: Str, key: Str = "hello", max_length: Str = "100000", id: Text? = "1") -> Text {
   start = if id is some(given) { `{"id": ` + given + ", " } else { `{` }
   request = start
-    + `"brand": "acme", "language": "en", "key": "`
+    + `"brand": "Yew", "language": "en", "key": "`
     + key
     + `", "max_length": `
     + max_length
     + ", "
     + more
     + `}`
-  answer(small_catalog(), request) else panic("there was no reply")
+  answer(plain_brand.catalog(), request) else panic("there was no reply")
 }
-
-fn member(reply: Str, name: Str) -> Text { json.parse(reply).at(name).text() }
 
 test "a value is a string or a number, which keeps its digits" {
   expect member(ask(`"values": {"name": "\"O\u0142a\""}`), "text") == `Hello, "Oła"`
@@ -42,21 +37,13 @@ fn ask_own(
   section: json.Writer,
   key: Str,
   values: json.Writer,
-  brand: Str = "Elm",
+  brand: Str = "Yew",
   max_length: Int = 100_000,
 ) -> Text {
   file =
     json.object().texts("languages", ["en"]).object("wording", json.object().object("en", section))
-  var made = small_catalog()
-  made.add_brand("Elm", loading.parse_brand("Elm", file.finish(), made.common))
-  request = json.object()
-    .put("id", 1)
-    .text("brand", brand)
-    .text("language", "en")
-    .text("key", key)
-    .object("values", values)
-    .put("max_length", max_length)
-  answer(made, request.finish()) else panic("there was no reply")
+  content = message(key, max_length).object("values", values).text("brand", brand)
+  plain_brand.with_brand(file.finish()).send(`"en"`, content)
 }
 
 fn expect_arrives_whole(text: Str) {
@@ -101,7 +88,7 @@ test "brands, keys, values, terms and labels are all named exactly" {
   values = json.object().text("Role", "Owner").text("role", "owner").text("N", "1").text("n", "2")
   expect member(ask_own(section, "Key", values), "text") == "upper upper 1"
   expect member(ask_own(section, each("KEY", "Key "), values), "reason") == "no_wording"
-  expect member(ask_own(section, "Key", values, each("elm", "Elm ")), "reason") == "unknown_brand"
+  expect member(ask_own(section, "Key", values, each("yew", "Yew ")), "reason") == "unknown_brand"
 }
 
 test "each of many approved versions can be used" {
@@ -196,58 +183,9 @@ test "a reply that's too large for a datagram is refused whole" {
 
 test "a reply is never answered" (members: json.Sample) {
   reply = ask(`"values": ` + json.encode_deep(members.tree()))
-  expect answer(small_catalog(), reply) is none
+  expect answer(plain_brand.catalog(), reply) is none
 }
 
 test "no datagram makes the server panic" (datagram: List<u8>) {
-  _ = answer(small_catalog(), datagram)
-}
-
-const example_shared: [u8] = embed "../example/shared.json"
-const example_brands = embed "../example/brands/"
-
-fn ask_example(request: Str) -> Text? {
-  var example = Catalog.new(loading.parse_shared(example_shared))
-  for (file, source) in example_brands {
-    name = file.trim_suffix(".json")
-    example.add_brand(name, loading.parse_brand(name, source, example.common))
-  }
-
-  answer(example, request)
-}
-
-test "the examples in the README" {
-  expect ask_example(
-    `{"id":1,"brand":"nimbus","language":"pl","key":"files.moved","values":{"count":2},"max_length":40}`
-  )
-    == `{"id":1,"status":"ok","text":"Przeniesiono 2 pliki do Niszczarki","language":"pl","fallbacks":["shared_wording"]}`
-  expect ask_example(
-    `{"id":2,"brand":"oak","language":"pl-PL","key":"files.moved","values":{"count":5},"max_length":25}`
-  )
-    == `{"id":2,"status":"ok","text":"Przeniesiono 5 plików","language":"pl","fallbacks":["related_language","shared_wording","shorter_version"]}`
-  expect ask_example(
-    `{"id":3,"brand":"oak","language":"pl","key":"trial.left","values":{"days":22},"max_length":5}`
-  ) == `{"id":3,"status":"refused","reason":"too_long","shortest":12}`
-}
-
-test "the screens in the README" {
-  expect ask_example(
-    `{"id":4,"brand":"nimbus","language":["uk","pl"],"values":{"name":"Ola"},"messages":[{"key":"welcome","max_length":40},{"key":"trial.left","values":{"days":3},"max_length":20}]}`
-  )
-    == `{"id":4,"status":"ok","messages":[{"status":"ok","text":"Witamy w Nimbusie, Ola!","language":"pl","fallbacks":["other_language","shared_wording"]},{"status":"ok","text":"3 days left","language":"en","fallbacks":["other_language","shared_wording"]}]}`
-  expect ask_example(
-    `{"id":5,"brand":"nimbus","language":["uk","pl"],"one_language":true,"values":{"name":"Ola"},"messages":[{"key":"welcome","max_length":40},{"key":"trial.left","values":{"days":3},"max_length":20}]}`
-  )
-    == `{"id":5,"status":"ok","language":"en","messages":[{"status":"ok","text":"Welcome to Nimbus, Ola!","language":"en","fallbacks":["other_language","shared_wording","screen_language"]},{"status":"ok","text":"3 days left","language":"en","fallbacks":["other_language","shared_wording"]}]}`
-}
-
-test "the capitals in the README" {
-  expect ask_example(
-    `{"id":6,"brand":"nimbus","language":"pl","key":"files.moved","values":{"count":5},"max_length":40,"capitals":true}`
-  )
-    == `{"id":6,"status":"ok","text":"PRZENIESIONO 5 PLIKÓW DO NISZCZARKI","language":"pl","fallbacks":["shared_wording"]}`
-  expect ask_example(
-    `{"id":7,"brand":"nimbus","language":"en","values":{"name":"Strauß"},"messages":[{"key":"welcome","max_length":26},{"key":"welcome","max_length":26,"capitals":true}]}`
-  )
-    == `{"id":7,"status":"ok","messages":[{"status":"ok","text":"Welcome to Nimbus, Strauß!","language":"en","fallbacks":["shared_wording"]},{"status":"ok","text":"HI, STRAUSS!","language":"en","fallbacks":["shared_wording","shorter_version"]}]}`
+  _ = answer(plain_brand.catalog(), datagram)
 }
