@@ -179,3 +179,8 @@ pub fn Version.is_usable(self, sources: [Source]) -> Bool {
 
   @needs.all(wanted => find_term(sources, wanted) is not none)
 }
+
+// What `is_usable` means, for the claims.
+pub spec fn has_terms(version: Version, sources: [Source]) -> Bool {
+  every wanted in version.needs { find_term(sources, wanted) is not none }
+}

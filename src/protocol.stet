@@ -1,8 +1,10 @@
 // A request is one JSON object in one datagram, and so is its reply.
 import json
 import ./catalog { Catalog }
-import ./compose { Message, Reader, Refusal, Slot }
+import ./choose { Reader }
+import ./compose { Message, Slot }
 import ./language { Preferences, Tag, is_ignored }
+import ./refusal { Refusal }
 import ./render { Values }
 import ./screen { Entries, Entry, Screen, compose_screen, entry_for }
 

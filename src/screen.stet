@@ -1,7 +1,9 @@
 // Answers several messages at once, for one reader.
 import ./catalog { Book, Brand, Source }
-import ./compose { Message, Reader, Refusal, Slot, can_serve, compose }
+import ./choose { Reader, can_serve }
+import ./compose { Message, Slot, compose }
 import ./language { Preferences, Tag }
+import ./refusal { Refusal }
 import ./render { Values }
 
 // `values` serve every slot.
