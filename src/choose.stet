@@ -21,90 +21,43 @@ pub data Choice {
   wording: read Wording,
   source: Source,
   sources: List<Source>,
-  has_passed_over: Bool,
-  is_for_screen: Bool = false,
+  has_passed_over_wording: Bool,
+  is_for_screen: Bool,
 }
 
-// Chooses from the reader's whole route, or from the screen's stop alone if there is one.
-pub fn choose_for(common: Book, brand: Brand, reader: Reader, key: Str) -> Choice fails Refusal {
-  from common, brand
+// What one stop has for a key. `usable_at` is the place of the first source whose wording it can
+// use, and any wording that it came to before that was passed over for lack of a term.
+data Lookup { usable_at: Size?, has_passed_over_wording: Bool }
 
-  claim if reader.screen_stop is none {
-    if succeeds {
-      identical(result, choose(common, brand, reader.route, key)) and not result.is_for_screen
-    }
-  }
-
-  claim if reader.screen_stop is none and fails refusal {
-    choose(common, brand, reader.route, key) fails refusal
-  }
-
-  // The wording and the terms are what a route of just the screen's stop would give.
-  claim if succeeds and reader.screen_stop is some(at) {
-    alone = choose(common, brand, reader.route[at..=at], key)
-    identical(result.source, alone.source)
-      and identical(result.wording, alone.wording)
-      and identical(result.sources, brand.sources(common, reader.route[at]))
-  }
-
-  // It says whether an earlier stop has the key, and whether any up to this one skips wording.
-  claim if succeeds and reader.screen_stop is some(at) {
-    result.is_for_screen == any_serves(common, brand, reader.route[..at], key)
-      and result.has_passed_over
-        == any offered in reader.route[..=at] { skips_wording(brand.sources(common, offered), key) }
-  }
-
-  // It only refuses a key that the screen's stop doesn't have, and it gives the true reason.
-  claim if fails refusal and reader.screen_stop is some(at) {
-    not any_serves(common, brand, reader.route[at..=at], key)
-      and if any_serves(common, brand, reader.route, key) {
-        refusal == :not_in_language
-      } else {
-        choose(common, brand, reader.route, key) fails refusal
-      }
-  }
-
-  stop = reader.screen_stop else return choose(common, brand, reader.route, key)
-  here = choose(common, brand, reader.route[stop..=stop], key) catch _ {
-    // A key that no stop has is refused as it would be alone.
-    _ = choose(common, brand, reader.route, key)
-    fail :not_in_language
-  }
-
-  earlier = reader.route[..stop].map(offered => brand.sources(common, offered))
-  Choice {
-    ..here,
-    has_passed_over: here.has_passed_over or earlier.any(sources => passes_over(sources, key)),
-    is_for_screen: earlier.any(sources => can_serve(sources, key)),
-  }
-}
-
-// Whether the stop with these sources has the key, with the terms for its full version.
-pub fn can_serve(sources: [Source], key: Str) -> Bool {
-  claim result == any source in sources { serves(source, sources, key) }
-
-  sources.any(source => {
-    source.section.messages.get(key) is some(wording) and wording.versions[0].is_usable(sources)
-  })
-}
-
-// Whether the stop with these sources passes over any wording, which it does just if the first that
-// it tries lacks a term.
-fn passes_over(sources: [Source], key: Str) -> Bool {
-  claim result == skips_wording(sources, key)
-
-  sources.first_where(source => source.section.messages.has(key)) is some(first)
-    and not first.section.messages[key].versions[0].is_usable(sources)
-}
-
-// Returns the first wording on the reader's route whose full version the brand has the terms for.
-fn choose(common: Book, brand: Brand, route: [Tag], key: Str) -> Choice fails Refusal {
+pub fn choose(common: Book, brand: Brand, reader: Reader, key: Str) -> Choice fails Refusal {
   from common, brand
 
   claim if succeeds {
-    book = if result.source.is_shared { common } else { brand.book }
-    book.get(result.source.language) is some(section)
-      and identical(section.messages.get(key), some(result.wording))
+    identical(result, match reader.screen_stop {
+      none => choose_along_route(common, brand, reader.route, key)
+      some(stop) => choose_at_screen_stop(common, brand, reader.route, stop, key)
+    })
+  }
+
+  claim if fails refusal {
+    match reader.screen_stop {
+      none => choose_along_route(common, brand, reader.route, key) fails refusal
+      some(stop) => choose_at_screen_stop(common, brand, reader.route, stop, key) fails refusal
+    }
+  }
+
+  match reader.screen_stop {
+    none => choose_along_route(common, brand, reader.route, key)
+    some(stop) => choose_at_screen_stop(common, brand, reader.route, stop, key)
+  }
+}
+
+// Returns the wording of the first stop that has the key.
+fn choose_along_route(common: Book, brand: Brand, route: [Tag], key: Str) -> Choice fails Refusal {
+  from common, brand
+
+  claim if succeeds {
+    is_filed_as_it_says(result, common, brand, key) and not result.is_for_screen
   }
 
   // Nothing on the route before it could be used, and it says whether any of that had the key.
@@ -114,9 +67,8 @@ fn choose(common: Book, brand: Brand, route: [Tag], key: Str) -> Choice fails Re
         and not any_serves(common, brand, route[..stop], key)
         and any at in 0..result.sources.size {
           identical(result.source, result.sources[at])
-            and serves(result.source, result.sources, key)
-            and (every earlier in result.sources[..at] { not serves(earlier, result.sources, key) })
-            and result.has_passed_over
+            and is_first_to_serve(result.sources, at, key)
+            and result.has_passed_over_wording
               == (any_has_key(common, brand, route[..stop], key)
                 or has_key(result.sources[..at], key))
         }
@@ -125,32 +77,137 @@ fn choose(common: Book, brand: Brand, route: [Tag], key: Str) -> Choice fails Re
 
   // It only refuses if nothing on the route could be used, and it gives the true reason.
   claim if fails refusal {
-    not any_serves(common, brand, route, key)
-      and refusal
-        == if any_has_key(common, brand, route, key) { :missing_term } else { :no_wording }
+    not any_serves(common, brand, route, key) and refusal == true_reason(common, brand, route, key)
   }
 
-  var has_passed_over = false
+  var has_passed_over_wording = false
   for stop, offered in route {
     invariant not any_serves(common, brand, route[..stop], key)
-    invariant has_passed_over == any_has_key(common, brand, route[..stop], key)
+    invariant has_passed_over_wording == any_has_key(common, brand, route[..stop], key)
 
     sources = brand.sources(common, offered)
-    for at, source in sources {
-      invariant every earlier in sources[..at] { not serves(earlier, sources, key) }
-      invariant has_passed_over
-        == (any_has_key(common, brand, route[..stop], key) or has_key(sources[..at], key))
-
-      wording = source.section.messages.get(key) else continue
-      if wording.versions[0].is_usable(sources) {
-        return Choice { wording, source, sources, has_passed_over }
-      }
-
-      has_passed_over = true
-    }
+    here = look_up(sources, key)
+    if here.has_passed_over_wording { has_passed_over_wording = true }
+    at = here.usable_at else continue
+    source = sources[at]
+    wording = source.section.messages[key]
+    return Choice { wording, source, sources, has_passed_over_wording, is_for_screen: false }
   }
 
-  fail if has_passed_over { :missing_term } else { :no_wording }
+  fail if has_passed_over_wording { :missing_term } else { :no_wording }
+}
+
+// Returns the wording of the one stop that a screen is made at. The rest of the route only decides
+// what the reply says of it.
+fn choose_at_screen_stop(common: Book, brand: Brand, route: [Tag], stop: Size, key: Str) -> Choice
+    fails Refusal {
+  from common, brand
+
+  require stop < route.size
+
+  claim if succeeds { is_filed_as_it_says(result, common, brand, key) }
+
+  // It's the first wording at that stop that could be used.
+  claim if succeeds {
+    identical(result.sources, brand.sources(common, route[stop]))
+      and any at in 0..result.sources.size {
+        identical(result.source, result.sources[at]) and is_first_to_serve(result.sources, at, key)
+      }
+  }
+
+  // It says whether an earlier stop has the key, and whether any up to this one skips wording.
+  claim if succeeds {
+    result.is_for_screen == any_serves(common, brand, route[..stop], key)
+      and result.has_passed_over_wording
+        == any offered in route[..=stop] { skips_wording(brand.sources(common, offered), key) }
+  }
+
+  // It only refuses a key that the screen's stop doesn't have, and it gives the true reason.
+  claim if fails refusal {
+    not any_serves(common, brand, route[stop..=stop], key)
+      and refusal == true_reason(common, brand, route, key)
+  }
+
+  sources = brand.sources(common, route[stop])
+  here = look_up(sources, key)
+  at = here.usable_at else fail why_screen_lacks(common, brand, route, key)
+  earlier = route[..stop].map(offered => look_up(brand.sources(common, offered), key))
+  source = sources[at]
+  Choice {
+    wording: source.section.messages[key],
+    source,
+    sources,
+    has_passed_over_wording: here.has_passed_over_wording
+      or earlier.any(lookup => lookup.has_passed_over_wording),
+    is_for_screen: earlier.any(lookup => lookup.usable_at is not none),
+  }
+}
+
+// The refusal for a key that the screen's stop doesn't have. If no other stop has it either, it's
+// refused as it would be alone.
+fn why_screen_lacks(common: Book, brand: Brand, route: [Tag], key: Str) -> Refusal {
+  claim result == true_reason(common, brand, route, key)
+
+  var reason = Refusal.no_wording
+  for offered in route {
+    here = look_up(brand.sources(common, offered), key)
+    if here.usable_at is not none { return :not_in_language }
+    if here.has_passed_over_wording { reason = :missing_term }
+  }
+
+  reason
+}
+
+// Whether the stop with these sources has the key.
+pub fn can_serve(sources: [Source], key: Str) -> Bool {
+  claim result == any source in sources { serves(source, sources, key) }
+
+  look_up(sources, key).usable_at is not none
+}
+
+// A stop can use a wording if it has the terms for its full version. This alone decides that.
+fn look_up(sources: [Source], key: Str) -> Lookup {
+  claim match result.usable_at {
+    some(at) => at < sources.size and is_first_to_serve(sources, at, key)
+    none => every source in sources { not serves(source, sources, key) }
+  }
+
+  claim result.has_passed_over_wording == skips_wording(sources, key)
+
+  var has_passed_over_wording = false
+  for at, source in sources {
+    invariant every earlier in sources[..at] { not serves(earlier, sources, key) }
+    invariant has_passed_over_wording == has_key(sources[..at], key)
+
+    wording = source.section.messages.get(key) else continue
+    if wording.versions[0].is_usable(sources) {
+      return Lookup { usable_at: at, has_passed_over_wording }
+    }
+
+    has_passed_over_wording = true
+  }
+
+  Lookup { usable_at: none, has_passed_over_wording }
+}
+
+// The rest of this file is for the claims. The code above doesn't use it.
+
+// Whether the wording is the key's, in the language and the book that its source names.
+spec fn is_filed_as_it_says(choice: Choice, common: Book, brand: Brand, key: Str) -> Bool {
+  book = if choice.source.is_shared { common } else { brand.book }
+  book.get(choice.source.language) is some(section)
+    and identical(section.messages.get(key), some(choice.wording))
+}
+
+// Why a key was refused, given that the stops which could be used don't have it.
+spec fn true_reason(common: Book, brand: Brand, route: [Tag], key: Str) -> Refusal {
+  if any_serves(common, brand, route, key) { return :not_in_language }
+  if any_has_key(common, brand, route, key) { :missing_term } else { :no_wording }
+}
+
+spec fn is_first_to_serve(sources: [Source], at: Int, key: Str) -> Bool {
+  serves(sources[at], sources, key)
+    and every earlier in sources[..at] { not serves(earlier, sources, key) }
 }
 
 spec fn serves(source: Source, sources: [Source], key: Str) -> Bool {

@@ -2,7 +2,7 @@
 // here sees the whole catalog, but only the shared wording and one brand's.
 import unicode
 import ./catalog { Book, Brand, has_terms }
-import ./choose { Reader, choose_for }
+import ./choose { Reader, choose }
 import ./fallback { Fallback, fallbacks_used }
 import ./fit { fit }
 import ./language { Tag }
@@ -24,7 +24,7 @@ pub fn compose(common: Book, brand: Brand, reader: Reader, slot: Slot) -> Messag
   claim if succeeds {
     book = if result.fallbacks.has(:shared_wording) { common } else { brand.book }
     wording = book[result.language].messages[slot.key]
-    sources = choose_for(common, brand, reader, slot.key).sources
+    sources = choose(common, brand, reader, slot.key).sources
     context = Context { language: result.language, sources, values: slot.values }
     index = fit(wording, context, slot.max_length, slot.is_capitals).index
     written = render(wording.versions[index].template, context).text
@@ -49,10 +49,10 @@ pub fn compose(common: Book, brand: Brand, reader: Reader, slot: Slot) -> Messag
       and not (result.fallbacks.has(:other_language) and result.fallbacks.has(:related_language))
   }
 
-  // It's the wording that `choose_for` found. Its text is whole, and shared and missing terms are
+  // It's the wording that `choose` found. Its text is whole, and shared and missing terms are
   // reported exactly.
   claim if succeeds {
-    choice = choose_for(common, brand, reader, slot.key)
+    choice = choose(common, brand, reader, slot.key)
     context = Context { language: result.language, sources: choice.sources, values: slot.values }
     index = fit(choice.wording, context, slot.max_length, slot.is_capitals).index
     used = choice.wording.versions[index].template
@@ -65,15 +65,15 @@ pub fn compose(common: Book, brand: Brand, reader: Reader, slot: Slot) -> Messag
         == (if slot.is_capitals { result.language.capitals(written) } else { written })
       and result.fallbacks.has(:shared_term) == uses_shared_term(used, context)
       and result.fallbacks.has(:missing_term)
-        == (choice.has_passed_over or any version in choice.wording.versions[..index] {
+        == (choice.has_passed_over_wording or any version in choice.wording.versions[..index] {
           not has_terms(version, choice.sources)
         })
   }
 
-  // It refuses nothing of its own accord, so the claims of `choose_for` and `fit` give every
+  // It refuses nothing of its own accord, so the claims of `choose` and `fit` give every
   // reason.
   claim if fails refusal {
-    if choose_for(common, brand, reader, slot.key) returns choice {
+    if choose(common, brand, reader, slot.key) returns choice {
       context = Context {
         language: choice.source.language,
         sources: choice.sources,
@@ -82,11 +82,11 @@ pub fn compose(common: Book, brand: Brand, reader: Reader, slot: Slot) -> Messag
 
       fit(choice.wording, context, slot.max_length, slot.is_capitals) fails refusal
     } else {
-      choose_for(common, brand, reader, slot.key) fails refusal
+      choose(common, brand, reader, slot.key) fails refusal
     }
   }
 
-  choice = choose_for(common, brand, reader, slot.key)
+  choice = choose(common, brand, reader, slot.key)
   language = choice.source.language
   context = Context { language, sources: choice.sources, values: slot.values }
   fitted = fit(choice.wording, context, slot.max_length, slot.is_capitals)

@@ -5,7 +5,7 @@ import ./refusal { Refusal }
 import ./render { Context, Rendered, has_problem, is_finished, render }
 
 // The version that fits, and whether one before it was passed over for lack of a term.
-pub data Fitted { index: Size, rendered: Rendered, has_passed_over: Bool }
+pub data Fitted { index: Size, rendered: Rendered, has_passed_over_version: Bool }
 
 // Every version is filled in, so that a caller hears of a bad value whatever space it has.
 // Capitals can be longer, as SS is for ß, so a version is measured as it would be sent.
@@ -18,7 +18,7 @@ pub fn fit(wording: Wording, context: Context, max_length: Size, is_capitals: Bo
   }
 
   claim if succeeds {
-    result.has_passed_over
+    result.has_passed_over_version
       == any version in wording.versions[..result.index] { not has_terms(version, context.sources) }
   }
 
@@ -60,7 +60,7 @@ pub fn fit(wording: Wording, context: Context, max_length: Size, is_capitals: Bo
   drafts = wording.versions.map(version => draft(version, context, is_capitals))
   for index, each in drafts {
     if each is some(rendered) and length(rendered.text) <= max_length {
-      return Fitted { index, rendered, has_passed_over: drafts[..index].has(none) }
+      return Fitted { index, rendered, has_passed_over_version: drafts[..index].has(none) }
     }
   }
 
