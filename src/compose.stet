@@ -17,19 +17,37 @@ pub data Message { text: Text, language: Tag, fallbacks: List<Fallback> }
 pub fn compose(common: Book, brand: Brand, reader: Reader, slot: Slot) -> Message fails Refusal {
   claim if succeeds { unicode.grapheme_count(result.text) <= slot.max_length }
 
-  // The text is all of one rendered version of a wording, which is filed under the slot's key,
-  // in the language that the reply names, by the owner that it names. It was rendered by that
-  // language's rules, and it's the full version unless the reply says otherwise. It's in that
-  // language's capitals if the slot asks for them, and otherwise as it was written.
+  // Which wording: it's the one that `choose` found, and it's filed under the slot's key, in the
+  // language that the reply names, by the owner that it names.
   claim if succeeds {
+    choice = choose(common, brand, reader, slot.key)
     book = if result.fallbacks.has(:shared_wording) { common } else { brand.book }
-    wording = book[result.language].messages[slot.key]
-    sources = choose(common, brand, reader, slot.key).sources
-    context = Context { language: result.language, sources, values: slot.values }
-    index = fit(wording, context, slot.max_length, slot.is_capitals).index
-    written = render(wording.versions[index].template, context).text
-    result.text == (if slot.is_capitals { result.language.capitals(written) } else { written })
+    identical(choice.wording, book[result.language].messages[slot.key])
+      and result.language == choice.source.language
+      and result.fallbacks.has(:shared_wording) == choice.source.is_shared
+      and result.fallbacks.has(:screen_language) == choice.is_for_screen
+  }
+
+  // Which text: it's all of the version that `fit` found, rendered by that language's rules, and in
+  // its capitals just if the slot asks for them. A shorter version, a shared term and a missing
+  // term are each reported exactly.
+  claim if succeeds {
+    choice = choose(common, brand, reader, slot.key)
+    context = Context { language: result.language, sources: choice.sources, values: slot.values }
+    index = fit(choice.wording, context, slot.max_length, slot.is_capitals).index
+    used = choice.wording.versions[index].template
+    written = render(used, context).text
+    shown = if slot.is_capitals { result.language.capitals(written) } else { written }
+    has_passed_over_version = any version in choice.wording.versions[..index] {
+      not has_terms(version, choice.sources)
+    }
+
+    written.bytes == whole_text(used, context)
+      and result.text == shown
       and result.fallbacks.has(:shorter_version) == (index > 0)
+      and result.fallbacks.has(:shared_term) == uses_shared_term(used, context)
+      and result.fallbacks.has(:missing_term)
+        == (choice.has_passed_over_wording or has_passed_over_version)
   }
 
   // On a screen in one language, the text is in the language of the screen's stop, or in a parent.
@@ -49,29 +67,7 @@ pub fn compose(common: Book, brand: Brand, reader: Reader, slot: Slot) -> Messag
       and not (result.fallbacks.has(:other_language) and result.fallbacks.has(:related_language))
   }
 
-  // It's the wording that `choose` found. Its text is whole, and shared and missing terms are
-  // reported exactly.
-  claim if succeeds {
-    choice = choose(common, brand, reader, slot.key)
-    context = Context { language: result.language, sources: choice.sources, values: slot.values }
-    index = fit(choice.wording, context, slot.max_length, slot.is_capitals).index
-    used = choice.wording.versions[index].template
-    written = render(used, context).text
-    result.language == choice.source.language
-      and result.fallbacks.has(:shared_wording) == choice.source.is_shared
-      and result.fallbacks.has(:screen_language) == choice.is_for_screen
-      and written.bytes == whole_text(used, context)
-      and result.text
-        == (if slot.is_capitals { result.language.capitals(written) } else { written })
-      and result.fallbacks.has(:shared_term) == uses_shared_term(used, context)
-      and result.fallbacks.has(:missing_term)
-        == (choice.has_passed_over_wording or any version in choice.wording.versions[..index] {
-          not has_terms(version, choice.sources)
-        })
-  }
-
-  // It refuses nothing of its own accord, so the claims of `choose` and `fit` give every
-  // reason.
+  // It refuses nothing of its own accord, so the claims of `choose` and `fit` give every reason.
   claim if fails refusal {
     if choose(common, brand, reader, slot.key) returns choice {
       context = Context {
