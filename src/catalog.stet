@@ -1,6 +1,7 @@
 // All the wording that the server knows. It never changes once it's loaded.
-import ./language { Offer, Tag }
+import ./language { Tag }
 import ./numbers { NumberStyle }
+import ./route { Offer }
 import ./template { Template, TermForm, is_invisible }
 
 // A brand's word for something, in each of its grammatical forms. The catalog names those freely.

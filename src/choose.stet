@@ -1,7 +1,8 @@
 // Chooses the wording that a reader gets for a key. Values, space and capitals play no part.
 import ./catalog { Book, Brand, Source, Wording, has_terms }
-import ./language { Offer, Preferences, Tag }
+import ./language { Tag }
 import ./refusal { Refusal }
+import ./route { Offer, Preferences }
 
 // `language` is the reader's first. On a screen in one language, `screen_stop` is the place on the
 // route where every message has to be made.

@@ -7,6 +7,9 @@ import ./protocol
 
 pub fn tag(text: Str) -> Tag { Tag.parse(text) else panic("not a language tag") }
 
+// Returns the tags with spaces between them.
+pub fn texts(tags: [Tag]) -> Text { tags.map(each => each.text).join(" ") }
+
 // `brands` has each brand's name and its file.
 pub fn load_catalog(shared_file: [u8], brands: [(Str, [u8])]) -> Catalog {
   var loaded = Catalog.new(loading.parse_shared(shared_file))

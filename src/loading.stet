@@ -5,8 +5,9 @@ import json
 import scan
 import system
 import ./catalog { Book, Brand, Catalog, FormText, Section, Version, Wording, number_style }
-import ./language { Offer, Tag }
+import ./language { Tag }
 import ./numbers { NumberStyle }
+import ./route { Offer }
 import ./template { Template }
 
 pub data InvalidFile { file: Text, problem: Text }

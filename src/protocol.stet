@@ -3,9 +3,10 @@ import json
 import ./catalog { Catalog }
 import ./choose { Reader }
 import ./compose { Message, Slot }
-import ./language { Preferences, Tag, is_ignored }
+import ./language { Tag, is_ignored }
 import ./refusal { Refusal }
 import ./render { Values }
+import ./route { Preferences }
 import ./screen { Entries, Entry, Screen, compose_screen, entry_for }
 
 // The most that UDP carries over IPv4.

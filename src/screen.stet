@@ -2,9 +2,10 @@
 import ./catalog { Book, Brand, Source }
 import ./choose { Reader, can_serve }
 import ./compose { Message, Slot, compose }
-import ./language { Preferences, Tag }
+import ./language { Tag }
 import ./refusal { Refusal }
 import ./render { Values }
+import ./route { Preferences }
 
 // `values` serve every slot.
 pub data Screen { values: Values, slots: List<Slot>, is_one_language: Bool }
