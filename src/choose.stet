@@ -9,11 +9,11 @@ import ./route { Offer, Preferences }
 pub data Reader { language: Tag, route: List<Tag>, screen_stop: Size? = none }
   where screen_stop is not some(stop) or stop < route.size
 
-pub fn Reader.new(offer: Offer, wanted: Preferences) -> Reader {
-  claim result.language == wanted[0] and result.route == offer.route(wanted)
+pub fn Reader.new(offer: Offer, preferences: Preferences) -> Reader {
+  claim result.language == preferences[0] and result.route == offer.route(preferences)
   claim result.screen_stop is none
 
-  Reader { language: wanted[0], route: offer.route(wanted) }
+  Reader { language: preferences[0], route: offer.route(preferences) }
 }
 
 // The wording that will answer a request, and where it and its terms come from.

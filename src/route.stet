@@ -11,30 +11,32 @@ pub data Offer { languages: List<Tag>, fallbacks: Map<Tag, List<Tag>> }
   where languages.size > 0 and fallbacks.all((_, targets) => targets.all(tag => languages.has(tag)))
 
 // The brand's languages that may serve this reader, best first.
-pub fn Offer.route(self, wanted: Preferences) -> List<Tag> {
+pub fn Offer.route(self, preferences: Preferences) -> List<Tag> {
   // It has only the brand's languages, begins with the reader's if that's one, and has the default.
   claim every stop in result { @languages.has(stop) }
-  claim if @languages.has(wanted[0]) { result.first() == wanted[0] }
+  claim if @languages.has(preferences[0]) { result.first() == preferences[0] }
   claim result.has(@languages[0])
 
   // It's each tag's stops in turn and then the default, with each kept in its first place.
-  claim result == with_stops([], wanted.flat_map(tag => @stops_for(tag, wanted)) + [@languages[0]])
+  claim result
+    == with_stops([], preferences.flat_map(tag => @stops_for(tag, preferences)) + [@languages[0]])
 
   // The reader is only sent to a language unrelated to all of theirs by a fallback or the default.
   claim every stop in result {
     stop == @languages[0]
-      or any tag in wanted { @is_named(stop, tag.lineage()) or stop.is_related(tag) }
+      or any tag in preferences { @is_named(stop, tag.lineage()) or stop.is_related(tag) }
   }
 
-  prove wanted.flat_map(tag => @stops_for(tag, wanted))
-    == @stops_for(wanted[0], wanted) + wanted[1..].flat_map(tag => @stops_for(tag, wanted))
+  prove preferences.flat_map(tag => @stops_for(tag, preferences))
+    == @stops_for(preferences[0], preferences)
+      + preferences[1..].flat_map(tag => @stops_for(tag, preferences))
   var route = List<Tag>()
-  add_stops(edit route, wanted.flat_map(tag => @stops_for(tag, wanted)) + [@languages[0]])
+  add_stops(edit route, preferences.flat_map(tag => @stops_for(tag, preferences)) + [@languages[0]])
   route
 }
 
-// The stops that one of the reader's tags leads to, best first. `listed` is all of their tags.
-fn Offer.stops_for(self, wanted: Tag, listed: [Tag]) -> List<Tag> {
+// The stops that `wanted`, which is one of the reader's `preferences`, leads to, best first.
+fn Offer.stops_for(self, wanted: Tag, preferences: [Tag]) -> List<Tag> {
   claim every stop in result { @languages.has(stop) }
   claim if @languages.has(wanted) { result.first() == wanted }
 
@@ -42,7 +44,9 @@ fn Offer.stops_for(self, wanted: Tag, listed: [Tag]) -> List<Tag> {
   // tag, a nearer one, or the fallbacks of those. So a tag's fallbacks come before its parents.
   claim every index, tag in wanted.lineage() {
     every target in @fallbacks_for(tag) {
-      @comes_early(target, result, wanted.lineage()[..=index], [])
+      result.has(target) and every earlier in stops_before(target, result) {
+        @is_named(earlier, wanted.lineage()[..=index])
+      }
     }
   }
 
@@ -51,9 +55,11 @@ fn Offer.stops_for(self, wanted: Tag, listed: [Tag]) -> List<Tag> {
 
   // Each variety that the reader lists is there. Nothing comes before it but the tag, its parents,
   // their fallbacks, and varieties that are listed earlier.
-  claim every index, tag in listed {
+  claim every index, tag in preferences {
     if @languages.has(tag) and tag.is_related(wanted) {
-      @comes_early(tag, result, wanted.lineage(), listed[..index])
+      result.has(tag) and every earlier in stops_before(tag, result) {
+        @is_named(earlier, wanted.lineage()) or preferences[..index].has(earlier)
+      }
     }
   }
 
@@ -64,7 +70,8 @@ fn Offer.stops_for(self, wanted: Tag, listed: [Tag]) -> List<Tag> {
     invariant if index > 0 and @languages.has(wanted) { route.first() == wanted }
     invariant every done in 0..index {
       every target in @fallbacks_for(lineage[done]) {
-        @comes_early(target, route, lineage[..=done], [])
+        route.has(target)
+          and every earlier in stops_before(target, route) { @is_named(earlier, lineage[..=done]) }
       }
     }
 
@@ -74,15 +81,19 @@ fn Offer.stops_for(self, wanted: Tag, listed: [Tag]) -> List<Tag> {
 
   varieties = @languages.filter(tag => tag.is_related(wanted))
   spec named = route
-  for index, tag in listed {
+  for index, tag in preferences {
     // The tag's parents and fallbacks stay in front. This also keeps the proof's search short.
     invariant route.size >= named.size and route[..named.size] == named
     invariant every stop in route {
-      named.has(stop) or (varieties.has(stop) and listed[..index].has(stop))
+      named.has(stop) or (varieties.has(stop) and preferences[..index].has(stop))
     }
 
     invariant every done in 0..index {
-      if varieties.has(listed[done]) { @comes_early(listed[done], route, lineage, listed[..done]) }
+      if varieties.has(preferences[done]) {
+        route.has(preferences[done]) and every earlier in stops_before(preferences[done], route) {
+          @is_named(earlier, lineage) or preferences[..done].has(earlier)
+        }
+      }
     }
 
     if varieties.has(tag) { route.push_unique(tag) }
@@ -109,13 +120,8 @@ spec fn with_stops(route: [Tag], tags: [Tag]) -> [Tag] {
   if before.has(last) { before } else { before + [last] }
 }
 
-// Whether `target` is on the route, with nothing before it but `tags`, their fallbacks and
-// `others`.
-spec fn Offer.comes_early(self, target: Tag, route: [Tag], tags: [Tag], others: [Tag]) -> Bool {
-  any at, stop in route {
-    stop == target
-      and every earlier in route[..at] { @is_named(earlier, tags) or others.has(earlier) }
-  }
+spec fn stops_before(stop: Tag, route: [Tag]) -> [Tag] {
+  route[..(route.find(stop) else route.size)]
 }
 
 spec fn Offer.fallbacks_for(self, tag: Tag) -> [Tag] {

@@ -1,8 +1,8 @@
 import random { Rng }
 import ./helpers { tag, texts }
 
-// `wanted` is the reader's tags, with spaces between them.
-fn route(wanted: Str) -> Text {
+// `preferences` is the reader's tags, with spaces between them.
+fn route(preferences: Str) -> Text {
   offer = Offer {
     languages: ["en-US", "en-GB", "pt-BR", "pt", "cs", "sk", "sr"].map(text => tag(text)),
     fallbacks: Map.of_pairs([
@@ -12,7 +12,7 @@ fn route(wanted: Str) -> Text {
     ]),
   }
 
-  texts(offer.route(wanted.words().map(text => tag(text))))
+  texts(offer.route(preferences.words().map(text => tag(text))))
 }
 
 test "a route begins with the reader's language, and ends with the brand's default" {
@@ -65,13 +65,14 @@ test "a listed variety only gives way to one that an earlier tag names" (seed: u
   source = draw_tags(edit rng, 1)[0]
   target = try rng.choice(languages)
   offer = Offer { languages, fallbacks: Map.of_pairs([(source, [target])]) }
-  wanted = draw_tags(edit rng, 4)
-  stops = offer.route(wanted)
-  for index, listed in wanted {
+  preferences = draw_tags(edit rng, 4)
+  stops = offer.route(preferences)
+  for index, listed in preferences {
     if not languages.has(listed) { continue }
-    var named = wanted[..index].flat_map(earlier => earlier.lineage())
+    var named = preferences[..index].flat_map(earlier => earlier.lineage())
     if named.has(source) { named.push(target) }
     ahead = stops[..try stops.find(listed)].filter(stop => stop.is_related(listed))
-    expect (texts(wanted), texts(ahead.filter(stop => not named.has(stop)))) == (texts(wanted), "")
+    expect (texts(preferences), texts(ahead.filter(stop => not named.has(stop))))
+      == (texts(preferences), "")
   }
 }

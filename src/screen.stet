@@ -15,23 +15,32 @@ pub type Entry = answered(Message) | refused(Refusal)
 // `language` is the screen's stop, if it was asked for in one language.
 pub data Entries { language: Tag?, list: List<Entry> }
 
-pub fn compose_screen(common: Book, brand: Brand, wanted: Preferences, screen: Screen) -> Entries {
+pub fn compose_screen(
+  common: Book,
+  brand: Brand,
+  preferences: Preferences,
+  screen: Screen,
+) -> Entries {
   // There's an entry for every message, in order. Unless the screen is in one language, it's what
   // that message would get alone.
   claim result.list.size == screen.slots.size
   claim if not screen.is_one_language {
     every index, slot in screen.slots {
-      result.list[index]
-        == entry_for(common, brand, Reader(brand.offer, wanted), with_values(slot, screen.values))
+      result.list[index] == entry_for(
+        common,
+        brand,
+        Reader(brand.offer, preferences),
+        with_values(slot, screen.values),
+      )
     }
   }
 
   // A screen in one language names the best stop on the route, and every entry is made there.
   claim (result.language is not none) == screen.is_one_language
   claim if result.language is some(language) {
-    route = brand.offer.route(wanted)
+    route = brand.offer.route(preferences)
     stop = best_stop(common, brand, route, distinct_keys(screen.slots))
-    at_stop = Reader { language: wanted[0], route, screen_stop: stop }
+    at_stop = Reader { language: preferences[0], route, screen_stop: stop }
     language == route[stop] and every index, slot in screen.slots {
       result.list[index] == entry_for(common, brand, at_stop, with_values(slot, screen.values))
     }
@@ -44,7 +53,7 @@ pub fn compose_screen(common: Book, brand: Brand, wanted: Preferences, screen: S
     }
   }
 
-  reader = Reader(brand.offer, wanted)
+  reader = Reader(brand.offer, preferences)
   screen_stop: Size? = if screen.is_one_language {
     best_stop(common, brand, reader.route, distinct_keys(screen.slots))
   } else {
@@ -65,15 +74,15 @@ pub fn compose_screen(common: Book, brand: Brand, wanted: Preferences, screen: S
 pub proof fn capitals_leave_the_rest_alone(
   common: Book,
   brand: Brand,
-  wanted: Preferences,
+  preferences: Preferences,
   a: Screen,
   b: Screen,
 ) {
   require identical(a.values, b.values) and a.is_one_language == b.is_one_language
   require a.slots.map(slot => slot.key) == b.slots.map(slot => slot.key)
 
-  claim if compose_screen(common, brand, wanted, a) returns first
-      and compose_screen(common, brand, wanted, b) returns second {
+  claim if compose_screen(common, brand, preferences, a) returns first
+      and compose_screen(common, brand, preferences, b) returns second {
     first.language == second.language and every index, slot in a.slots {
       if identical(slot, b.slots[index]) { first.list[index] == second.list[index] }
     }
