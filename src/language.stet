@@ -1,4 +1,6 @@
 // Language tags, such as pl, pt-BR and sr-Latn-RS.
+part chinese
+
 import json
 import unicode
 
@@ -20,7 +22,7 @@ pub fn Tag.parse(text: Str) -> Tag? {
     subtags.push(in_usual_case(index, subtag, script_at))
   }
 
-  if implied_script(subtags) is some(script) { subtags.insert(1, script) }
+  if implied_script(given) is some(script) { subtags.insert(1, script) }
   Tag { text: subtags.join("-") }
 }
 
@@ -51,17 +53,6 @@ fn find_script(subtags: [Str]) -> Size? {
   none
 }
 
-// Browsers name a Chinese reader's region, and leave the script to be understood. Four letters
-// after zh are a script already, and three are a language of their own, as in zh-yue.
-fn implied_script(subtags: [Text]) -> Text? {
-  match subtags {
-    ["zh", next, ..] if is_letters(next, 4) or is_letters(next, 3) => none
-    ["zh", "TW" | "HK" | "MO", ..] => "Hant"
-    ["zh", ..] => "Hans"
-    else => none
-  }
-}
-
 fn in_usual_case(index: Int, subtag: Str, script_at: Size?) -> Text {
   if index == script_at { return subtag[..1].upper_ascii() + subtag[1..] }
   if index > 0 and subtag.size == 2 { subtag.upper_ascii() } else { subtag }
@@ -70,11 +61,10 @@ fn in_usual_case(index: Int, subtag: Str, script_at: Size?) -> Text {
 // The first subtag, such as sr for sr-Latn-RS.
 pub fn Tag.base(self) -> Str { @text.cut('-').0 }
 
-// The language and its script, if the tag names one. Three letters after zh are part of the
-// language's name, since Cantonese, zh-yue, is no variety of Mandarin, zh-cmn.
+// The language and its script, if the tag names one.
 fn Tag.root(self) -> Str {
   subtags = @text.split('-').list()
-  language_at = if subtags is ["zh", next, ..] and is_letters(next, 3) { 1 } else { 0 }
+  language_at = if is_language_under_zh(subtags) { 1 } else { 0 }
   last = find_script(subtags) else language_at
   @text[..subtags[..=last].sum(subtag => subtag.size + 1) - 1]
 }
@@ -106,10 +96,4 @@ pub fn Tag.capitals(self, text: Str) -> Text {
   }
 
   if @base() is "tr" | "az" { unicode.upper(text.replace("i", "İ")) } else { unicode.upper(text) }
-}
-
-// Whether a tag in a reader's list says nothing of what they read. Browsers add the bare language,
-// as in zh-TW, zh, en, and a reader of Traditional Chinese hasn't asked for Simplified by that.
-pub fn is_ignored(written: Str, earlier: [Tag]) -> Bool {
-  written.equals_no_case_ascii("zh") and earlier.any(tag => tag.root() == "zh-Hant")
 }

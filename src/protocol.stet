@@ -3,7 +3,7 @@ import json
 import ./catalog { Catalog }
 import ./choose { Reader }
 import ./compose { Message, Slot }
-import ./language { Tag, is_ignored }
+import ./language { ListedTag, Tag, without_added_zh }
 import ./refusal { Refusal }
 import ./render { Values }
 import ./route { Preferences }
@@ -18,7 +18,7 @@ const max_id_size = 200
 const max_languages = 20
 const max_messages = 100
 
-data Request { brand: Text, languages: Preferences, content: Content }
+data Request { brand: Text, preferences: Preferences, content: Content }
 
 type Content = single(Slot) | screen(Screen)
 
@@ -34,10 +34,10 @@ pub fn answer(catalog: Catalog, datagram: [u8]) -> Text? {
       some(brand) => match request.content {
         :single(slot) => entry_reply(
           id,
-          entry_for(catalog.common, brand, Reader(brand.offer, request.languages), slot),
+          entry_for(catalog.common, brand, Reader(brand.offer, request.preferences), slot),
         )
         :screen(screen) =>
-          screen_reply(id, compose_screen(catalog.common, brand, request.languages, screen))
+          screen_reply(id, compose_screen(catalog.common, brand, request.preferences, screen))
       }
     }
 
@@ -67,10 +67,10 @@ fn answer_request(catalog: Catalog, id: json.RawJson, request: Request) -> json.
   match request.content {
     :single(slot) => entry_reply(
       id,
-      entry_for(catalog.common, brand, Reader(brand.offer, request.languages), slot),
+      entry_for(catalog.common, brand, Reader(brand.offer, request.preferences), slot),
     )
     :screen(screen) =>
-      screen_reply(id, compose_screen(catalog.common, brand, request.languages, screen))
+      screen_reply(id, compose_screen(catalog.common, brand, request.preferences, screen))
   }
 }
 
@@ -124,7 +124,7 @@ fn read_request(root: json.Node) -> Request {
 
   Request {
     brand: root.at("brand").text(),
-    languages: read_languages(root.at("language")),
+    preferences: read_preferences(root.at("language")),
     content: if is_screen { :screen(read_screen(root)) } else { :single(read_slot(root)) },
   }
 }
@@ -149,16 +149,13 @@ fn read_slot(node: json.Node) -> Slot {
   }
 }
 
-fn read_languages(node: json.Node) -> Preferences {
+fn read_preferences(node: json.Node) -> Preferences {
   if node.as_list() is none { return [Tag.from_json(node)] }
-  listed =
-    node.list(min_items: 1, max_items: max_languages, item => (item.text(), Tag.from_json(item)))
-  var wanted = List<Tag>()
-  for (written, tag) in take listed {
-    if not is_ignored(written, wanted) { wanted.push(tag) }
-  }
+  listed = node.list(min_items: 1, max_items: max_languages, item => {
+    ListedTag { written: item.text(), tag: Tag.from_json(item) }
+  })
 
-  wanted
+  without_added_zh(listed)
 }
 
 // A number is kept as it was written, so that it's never rounded.
