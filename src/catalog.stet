@@ -54,8 +54,9 @@ pub fn Catalog.add_brand(edit self, name: Str, take brand: Brand) {
 // `distance` is 0 for a stop's own tag, 1 for its parent, and so on.
 pub data Source { section: read Section, language: Tag, distance: Size, is_shared: Bool }
 
-// The sections that can serve one of a brand's languages, best first. The brand's own come first,
-// so its wording for en is preferred to the shared wording for en-GB.
+// The sections that can serve one of a brand's languages, in the order that wording and terms are
+// tried. The brand's own come first, so its wording for en is preferred to the shared wording for
+// en-GB. Number marks go by `distance` instead, in `number_style`.
 pub fn Brand.sources(self, common: Book, offered: Tag) -> List<Source> {
   from self, common
 
@@ -125,7 +126,14 @@ pub fn number_style(sources: [Source]) -> read NumberStyle? {
     }
   }
 
-  nearest = try sources.min_by(source => (source.section.numbers is none, source.distance))
+  // Pairs compare by their first item, and false is less than true. So a source that has marks
+  // beats any that lacks them, and then the nearer wins. `min_by` keeps the first of a tie, the
+  // brand's.
+  nearest = try sources.min_by(source => {
+    lacks_marks = source.section.numbers is none
+    (lacks_marks, source.distance)
+  })
+
   nearest.section.numbers
 }
 

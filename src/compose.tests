@@ -123,7 +123,7 @@ test "plurals and numbers follow the text that was selected, and not the reader"
   expect ask("pl", "days", "1234.5") == "1,234.5 days | en | other_language shared_wording"
 }
 
-test "a brand's own number marks come before the shared ones, even in shared wording" {
+test "a brand's marks beat shared ones that are no nearer, even in shared wording" {
   elm_file = `{"languages": ["en-GB"], "wording": {"`
     + each("en", "en-GB")
     + `": {"numbers": {"decimal": "·", "group": "'"}}}}`
