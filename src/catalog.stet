@@ -1,14 +1,15 @@
 // All the wording that the server knows. It never changes once it's loaded.
+import ./blank { looks_blank }
 import ./language { Tag }
 import ./numbers { NumberStyle }
 import ./route { Offer }
-import ./template { Template, TermForm, is_invisible }
+import ./template { Template, TermForm }
 
 // A brand's word for something, in each of its grammatical forms. The catalog names those freely.
 pub type Term = Map<Text, FormText>
 
 // A blank form would leave a hole in a sentence, or make it agree with the wrong gender.
-pub type FormText = Text where not is_invisible(it)
+pub type FormText = Text where not looks_blank(it)
 
 // A message's text, and the forms of terms that it can't be used without.
 pub data Version { template: Template, needs: List<TermForm> }

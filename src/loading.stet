@@ -4,6 +4,7 @@ import io
 import json
 import scan
 import system
+import ./blank { can_be_blank }
 import ./catalog { Book, Brand, Catalog, FormText, Section, Version, Wording, number_style }
 import ./language { Tag }
 import ./numbers { NumberStyle }
@@ -134,7 +135,7 @@ fn read_version(node: json.Node, language: Tag) -> Version {
   parsed = read_template(node, language)
 
   // An arm that isn't translated yet may be exported empty too, and a blank text would always fit.
-  if template.can_be_blank(parsed) { fail node.error("can't be blank, whichever arms are taken") }
+  if can_be_blank(parsed) { fail node.error("can't be blank, whichever arms are taken") }
   Version { needs: template.term_forms(parsed), template: parsed }
 }
 

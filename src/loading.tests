@@ -64,7 +64,7 @@ test "a message can't be blank, even for just some counts" {
 }
 
 // The first and last of each run of code points that show nothing, copied from Unicode's lists.
-const unseen: List<(u32, u32)> = [
+const blank_runs: List<(u32, u32)> = [
   // White_Space
   (0x9, 0xd),
   (0x20, 0x20),
@@ -99,10 +99,10 @@ const unseen: List<(u32, u32)> = [
   (0xe0000, 0xe0fff),
 ]
 
-fn draw_unseen(edit rng: Rng) -> Text {
+fn draw_blank(edit rng: Rng) -> Text {
   var text = ""
   for _ in 0..=rng.below(3) {
-    (first, last) = unseen[rng.below(unseen.size)]
+    (first, last) = blank_runs[rng.below(blank_runs.size)]
     code = first + u32(rng.below(Int(last - first) + 1))
     text.push_char(Char.of(code) else panic("none is a surrogate"))
   }
@@ -113,10 +113,10 @@ fn draw_unseen(edit rng: Rng) -> Text {
 test "a lone character is blank just if it shows nothing, as a form or as a version" {
   for code in 0..=0x10ffff {
     character = Char.of(u32(code)) else continue
-    is_unseen = unseen.any(((first, last)) => first <= code <= last)
+    is_blank = blank_runs.any(((first, last)) => first <= code <= last)
     text = "{character}"
-    expect (code, FormText.of(text) is none, template.can_be_blank([:words(text)]))
-      == (code, is_unseen, is_unseen)
+    expect (code, FormText.of(text) is none, can_be_blank([:words(text)]))
+      == (code, is_blank, is_blank)
   }
 }
 
@@ -136,7 +136,7 @@ fn draw_version(edit rng: Rng, depth: Int) -> Drawn {
 
 fn draw_part(edit rng: Rng, depth: Int) -> Drawn {
   match rng.below(if depth == 0 { 5 } else { 9 }) {
-    0 => Drawn { text: draw_unseen(edit rng), readings: [""] }
+    0 => Drawn { text: draw_blank(edit rng), readings: [""] }
     1 => Drawn { text: "Hi", readings: ["Hi"] }
     2 => Drawn { text: `{name}`, readings: ["Ola"] }
     3 => Drawn { text: `{n, number}`, readings: ["5"] }
@@ -181,7 +181,7 @@ fn form_problem(form: Str) -> Text {
 
 test "a form loads just if a reader would see something" (seed: u64) {
   var rng = random.new(seed)
-  (before, after) = (draw_unseen(edit rng), draw_unseen(edit rng))
+  (before, after) = (draw_blank(edit rng), draw_blank(edit rng))
   expect form_problem(before + after) == `"wording.en.terms.product.plain": can't be blank`
   expect form_problem("{before}.{after}") == "accepted"
 }

@@ -1,5 +1,5 @@
+import ./blank { looks_blank }
 import ./helpers { Fixture, member, message }
-import ./template { is_invisible }
 
 const shared_file = `
   {"wording": {"en": {
@@ -48,7 +48,7 @@ fn ask_own(
 
 fn expect_arrives_whole(text: Str) {
   words = text.replace(`\`, `\\`).replace(`{`, `\{`).replace(`}`, `\}`)
-  form = if is_invisible(text) { "{text}x{text}" } else { "{text}" }  // A blank one wouldn't load.
+  form = if looks_blank(text) { "{text}x{text}" } else { "{text}" }  // A blank one wouldn't load.
   section = json
     .object()
     .object("terms", json.object().object("term", json.object().text("form", form)))

@@ -10,7 +10,6 @@
 // A backslash quotes a brace, a # or itself. An apostrophe is just an apostrophe, since ICU's
 // quoting would swallow the placeholder in French such as l'{name}.
 import scan
-import unicode
 import ./language { Tag }
 import ./numbers { Number }
 import ./plural { Form, Rule }
@@ -70,26 +69,6 @@ fn in_arms<K: Key>(arms: Map<K, Template>) -> List<TermForm> {
 fn Subject.term_forms(self) -> List<TermForm> {
   if self is :term(wanted) { [wanted] } else { [] }
 }
-
-// Whether a reader would see nothing of a text. `is_blank` won't do here, since it takes a
-// direction mark, a soft hyphen or a control character for something to see.
-pub fn is_invisible(text: Str) -> Bool {
-  text.chars.all(
-    c => c.is_space() or unicode.category(c) is :control or unicode.is_default_ignorable(c)
-  )
-}
-
-// Whether some mix of its arms leaves a reader nothing to see.
-pub fn can_be_blank(template: Template) -> Bool {
-  template.all(part => match part {
-    :words(words) => is_invisible(words)
-    :insert(_) | :number(_) => false
-    :select(select) => has_blank_arm(select.arms) or can_be_blank(select.other)
-    :plural(choice) => has_blank_arm(choice.exact) or has_blank_arm(choice.forms)
-  })
-}
-
-fn has_blank_arm<K: Key>(arms: Map<K, Template>) -> Bool { arms.any((_, arm) => can_be_blank(arm)) }
 
 // Stops at the end, or before a closing brace.
 fn parse_parts(edit input: scan.Scanner, scope: Scope) -> Template {
