@@ -4,7 +4,7 @@ import ./catalog { Catalog }
 import ./choose { Reader }
 import ./compose { Message, Slot }
 import ./language { ListedTag, Tag, without_added_zh }
-import ./refusal { Refusal }
+import ./refusal { Refusal, RequestRefusal }
 import ./render { Values }
 import ./route { Preferences }
 import ./screen { Entries, Entry, Screen, compose_screen, entry_for }
@@ -30,7 +30,7 @@ pub fn answer(catalog: Catalog, datagram: [u8]) -> Text? {
   // large.
   claim if read_datagram(datagram) is some(:request(id, request)) {
     written = match catalog.brand(request.brand) {
-      none => refusal_reply(id, :unknown_brand)
+      none => begin_refusal(id, "unknown_brand")
       some(brand) => match request.content {
         :single(slot) => entry_reply(
           id,
@@ -42,13 +42,13 @@ pub fn answer(catalog: Catalog, datagram: [u8]) -> Text? {
     }
 
     whole = written.finish()
-    result == if whole.size <= 65_507 { whole } else { refused(id, "reply_too_large").finish() }
+    result
+      == if whole.size <= 65_507 { whole } else { begin_refusal(id, "reply_too_large").finish() }
   }
 
   match try read_datagram(datagram) {
     :request(id, request) => within_datagram(id, answer_request(catalog, id, request).finish())
-    :invalid(id, detail) =>
-      within_datagram(id, refused(id, "bad_request").text("detail", detail).finish())
+    :invalid(id, detail) => within_datagram(id, refuse_request(id, :bad_request(detail)).finish())
   }
 }
 
@@ -63,7 +63,7 @@ pub proof fn other_brands_make_no_difference(a: Catalog, b: Catalog, datagram: [
 }
 
 fn answer_request(catalog: Catalog, id: json.RawJson, request: Request) -> json.Writer {
-  brand = catalog.brand(request.brand) else return refusal_reply(id, :unknown_brand)
+  brand = catalog.brand(request.brand) else return refuse_request(id, :unknown_brand)
   match request.content {
     :single(slot) => entry_reply(
       id,
@@ -75,7 +75,7 @@ fn answer_request(catalog: Catalog, id: json.RawJson, request: Request) -> json.
 }
 
 fn within_datagram(id: json.RawJson?, take reply: Text) -> Text {
-  if reply.size <= max_reply_size { reply } else { refused(id, "reply_too_large").finish() }
+  if reply.size <= max_reply_size { reply } else { refuse_request(id, :reply_too_large).finish() }
 }
 
 // Returns none for a datagram that isn't a JSON object, or that has a status, as every reply does.
@@ -177,6 +177,10 @@ fn begin_reply(id: json.RawJson?, status: Str) -> json.Writer {
   reply.text("status", status)
 }
 
+fn begin_refusal(id: json.RawJson?, reason: Str) -> json.Writer {
+  begin_reply(id, "refused").text("reason", reason)
+}
+
 fn screen_reply(id: json.RawJson, entries: Entries) -> json.Writer {
   var reply = begin_reply(id, "ok")
   if entries.language is some(stop) { reply = reply.text("language", stop.text) }
@@ -187,7 +191,7 @@ fn screen_reply(id: json.RawJson, entries: Entries) -> json.Writer {
 fn entry_reply(id: json.RawJson?, entry: Entry) -> json.Writer {
   match entry {
     :answered(message) => message_reply(id, message)
-    :refused(refusal) => refusal_reply(id, refusal)
+    :refused(refusal) => refuse_message(id, refusal)
   }
 }
 
@@ -198,18 +202,21 @@ fn message_reply(id: json.RawJson?, message: Message) -> json.Writer {
     .put("fallbacks", message.fallbacks)
 }
 
-fn refused(id: json.RawJson?, reason: Str) -> json.Writer {
-  begin_reply(id, "refused").text("reason", reason)
+fn refuse_message(id: json.RawJson?, refusal: Refusal) -> json.Writer {
+  match refusal {
+    :no_wording => begin_refusal(id, "no_wording")
+    :missing_term => begin_refusal(id, "missing_term")
+    :not_in_language => begin_refusal(id, "not_in_language")
+    :too_long(shortest) => begin_refusal(id, "too_long").put("shortest", shortest)
+    :bad_value(:missing(name)) => begin_refusal(id, "missing_value").text("value", name)
+    :bad_value(:not_a_number(name)) => begin_refusal(id, "not_a_number").text("value", name)
+  }
 }
 
-fn refusal_reply(id: json.RawJson?, refusal: Refusal) -> json.Writer {
+fn refuse_request(id: json.RawJson?, refusal: RequestRefusal) -> json.Writer {
   match refusal {
-    :unknown_brand => refused(id, "unknown_brand")
-    :no_wording => refused(id, "no_wording")
-    :missing_term => refused(id, "missing_term")
-    :not_in_language => refused(id, "not_in_language")
-    :too_long(shortest) => refused(id, "too_long").put("shortest", shortest)
-    :bad_value(:missing(name)) => refused(id, "missing_value").text("value", name)
-    :bad_value(:not_a_number(name)) => refused(id, "not_a_number").text("value", name)
+    :bad_request(detail) => begin_refusal(id, "bad_request").text("detail", detail)
+    :unknown_brand => begin_refusal(id, "unknown_brand")
+    :reply_too_large => begin_refusal(id, "reply_too_large")
   }
 }
