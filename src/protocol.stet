@@ -1,4 +1,5 @@
 // A request is one JSON object in one datagram, and so is its reply.
+import error
 import json
 import ./catalog { Catalog }
 import ./choose { Reader }
@@ -21,6 +22,22 @@ const max_messages = 100
 data Request { brand: Text, preferences: Preferences, content: Content }
 
 type Content = single(Slot) | screen(Screen)
+
+// The members that one shape of request may have. The other shape's flag is an easy mistake, so
+// it's refused with a hint, and not as an unknown name.
+data Shape { members: [Str], misplaced_flag: Str, hint: error.Sentence }
+
+const single_shape = Shape {
+  members: ["id", "brand", "language", "key", "values", "max_length", "capitals"],
+  misplaced_flag: "one_language",
+  hint: "is only for a list of `messages`",
+}
+
+const screen_shape = Shape {
+  members: ["id", "brand", "language", "values", "messages", "one_language"],
+  misplaced_flag: "capitals",
+  hint: "is for one message, and can't stand beside `messages`",
+}
 
 type Incoming = request(id: json.RawJson, Request) | invalid(id: json.RawJson?, detail: Text)
 
@@ -108,25 +125,17 @@ fn read_id(node: json.Node) -> json.RawJson {
 
 fn read_request(root: json.Node) -> Request {
   is_screen = root.get("messages") is not none
-  if is_screen {
-    if root.get("capitals") is some(flag) {
-      fail flag.error("is for one message, and can't stand beside `messages`")
-    }
-
-    root.deny_unknown_names(["id", "brand", "language", "values", "messages", "one_language"])
-  } else {
-    if root.get("one_language") is some(flag) {
-      fail flag.error("is only for a list of `messages`")
-    }
-
-    root.deny_unknown_names(["id", "brand", "language", "key", "values", "max_length", "capitals"])
-  }
-
+  check_members(root, if is_screen { screen_shape } else { single_shape })
   Request {
     brand: root.at("brand").text(),
     preferences: read_preferences(root.at("language")),
     content: if is_screen { :screen(read_screen(root)) } else { :single(read_slot(root)) },
   }
+}
+
+fn check_members(root: json.Node, shape: Shape) {
+  if root.get(shape.misplaced_flag) is some(flag) { fail flag.error(shape.hint) }
+  root.deny_unknown_names(shape.members)
 }
 
 fn read_screen(root: json.Node) -> Screen {
