@@ -81,25 +81,26 @@ pub fn Brand.sources(self, common: Book, offered: Tag) -> List<Source> {
     is_own == @book.has(language) and is_shared == common.has(language)
   }
 
-  sources_in(@book, offered, is_shared: false) + sources_in(common, offered, is_shared: true)
+  lineage = offered.lineage()
+  sources_in(@book, lineage, is_shared: false) + sources_in(common, lineage, is_shared: true)
 }
 
 spec fn covered(book: Book, languages: [Tag]) -> [Tag] {
   languages.filter(language => book.has(language))
 }
 
-fn sources_in(book: Book, offered: Tag, is_shared: Bool) -> List<Source> {
+fn sources_in(book: Book, lineage: [Tag], is_shared: Bool) -> List<Source> {
   from book
 
-  claim result.map(source => source.language) == covered(book, offered.lineage())
-  claim every distance, language in offered.lineage() {
+  claim result.map(source => source.language) == covered(book, lineage)
+  claim every distance, language in lineage {
     if book.has(language) {
       any source in result { source.distance == distance }
     }
   }
 
   var found = List<Source>()
-  for distance, language in offered.lineage() {
+  for distance, language in lineage {
     if book.get(language) is some(section) {
       found.push(Source { section, language, distance, is_shared })
     }
