@@ -1,14 +1,18 @@
 // The examples in README.md, on the catalog in example/.
+import ../catalog { Catalog }
+import ../gaps
 import ../helpers { load_catalog }
 import ../protocol { answer }
 
 const example_shared: [u8] = embed "../../example/shared.json"
 const example_brands = embed "../../example/brands/"
 
-fn ask_example(request: Str) -> Text? {
+fn example() -> Catalog {
   brands = example_brands.map(((file, source)) => (file.trim_suffix(".json"), source))
-  answer(load_catalog(example_shared, brands), request)
+  load_catalog(example_shared, brands)
 }
+
+fn ask_example(request: Str) -> Text? { answer(example(), request) }
 
 test "the examples in the README" {
   expect ask_example(
@@ -44,4 +48,8 @@ test "the capitals in the README" {
     `{"id":7,"brand":"nimbus","language":"en","values":{"name":"Strauß"},"messages":[{"key":"welcome","max_length":26},{"key":"welcome","max_length":26,"capitals":true}]}`
   )
     == `{"id":7,"status":"ok","messages":[{"status":"ok","text":"Welcome to Nimbus, Strauß!","language":"en","fallbacks":["shared_wording"]},{"status":"ok","text":"HI, STRAUSS!","language":"en","fallbacks":["shared_wording","shorter_version"]}]}`
+}
+
+test "the check in the README" {
+  expect gaps.find(example()) == ["oak pl: welcome needs @product.locative"]
 }
