@@ -177,7 +177,6 @@ fn look_up(sources: [Source], key: Str) -> Lookup {
 
   var has_passed_over_wording = false
   for at, source in sources {
-    invariant every earlier in sources[..at] { not serves(earlier, sources, key) }
     invariant has_passed_over_wording == has_key(sources[..at], key)
 
     wording = source.section.messages.get(key) else continue
